@@ -1,0 +1,23 @@
+// The chain's shops. A store's time zone says what "local" means for its screens.
+import json { Json }
+import server/http { Created, Reply, Request, Response, Staff }
+import server/verbs { Verbs }
+import ./state { database, Name, Store, ZoneName }
+
+pub fn add_routes(edit router: http.Router<Text>) { router.write("POST /stores", create) }
+
+data NewStore is Json { name: Name, time_zone: ZoneName }
+data StoreView is Json { id: Text, name: Text, time_zone: Text }
+
+fn view(id: Str, store: Store) -> StoreView {
+  StoreView { id, name: store.name, time_zone: store.time_zone }
+}
+
+fn create(admin: Staff<Text>, request: Request, new: NewStore) -> Response {
+  database.write(request, admin, (state, tx) => {
+    id = tx.new_id()
+    store = Store { name: new.name, time_zone: new.time_zone }
+    state.stores.insert(id, store)
+    Created(view(id, store)).respond()
+  })
+}
