@@ -1,4 +1,6 @@
 // Logging in and out. Nobody signs up: the first admin comes from the server's settings.
+import json { Json }
+import server/account { Password }
 import server/http { Anyone, NoLimit, Request, Response, SignedIn }
 import server/members
 import server/verbs { Verbs }
@@ -7,8 +9,11 @@ import ./state { database }
 pub fn add_routes(edit router: http.Router<Text>) {
   router.write("POST /logout", log_out)
 
-  // This hashes a password, so it gets a longer time limit.
-  router.with(members.slow, group => { group.write("POST /login", log_in) })
+  // These hash a password, so they get a longer time limit.
+  router.with(members.slow, group => {
+    group.write("POST /login", log_in)
+    group.write("POST /password", change_password)
+  })
 }
 
 // server/members limits the rate of logins itself.
@@ -18,4 +23,18 @@ fn log_in(_: Anyone<NoLimit>, request: Request) -> Response {
 
 fn log_out(caller: SignedIn<Text>, request: Request) -> Response {
   members.log_out(request, caller, database)
+}
+
+data PasswordChange is Json { old_password: Password, new_password: Password }
+
+// This ends the caller's sessions, and the response has a new token.
+fn change_password(caller: SignedIn<Text>, request: Request, change: PasswordChange) -> Response {
+  members.new_password(
+    request,
+    caller,
+    change.old_password,
+    change.new_password,
+    database,
+    (_, member) => { member.to_response() },
+  )
 }

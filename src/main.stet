@@ -10,12 +10,16 @@ import server/http
 import server/members
 import server/saved_state
 import ./accounts
+import ./screens
+import ./people
 import ./state { admin_role, database }
 import ./stores
 
 fn add_routes(edit router: http.Router<Text>) {
   accounts.add_routes(edit router)
   stores.add_routes(edit router)
+  people.add_routes(edit router)
+  screens.add_routes(edit router)
   router.health("/healthz", () => true)
 }
 

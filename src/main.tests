@@ -2,16 +2,17 @@
 import server/access_test { Customer }
 import server/request_search
 import server/scenarios
-import ./scenes { log_in, with_server }
+import ./scenes { add_screen, add_store, log_in, manager, marketer, with_server }
 
-fn set_up_chain(_name: Str) -> Customer {
-  admin = log_in("admin")
-  _ = admin.post("/stores", `{"name":"Soho","time_zone":"Europe/London"}`)
-  Customer { people: [admin] }
+fn set_up_chain(name: Str) -> Customer {
+  store = add_store("Europe/London")
+  (mia, max) = (marketer("{name}-marketer"), manager("{name}-manager", store))
+  (_, screen) = add_screen(store, 60)
+  Customer { people: [log_in("admin"), mia, max, screen] }
 }
 
 // This sends thousands of generated requests, and fails if one breaks a rule in state.stet, causes
 // a panic or gets a 500.
 test "no sequence of requests breaks a rule" (seed: request_search.Seed) with scenarios {
-  request_search.run(with_server, seed, set_up_chain)
+  request_search.run(with_server, seed, set_up_chain, except: ["POST /password"])
 }

@@ -7,13 +7,49 @@ import server/store
 pub const admin_role = 1
 
 pub type Name = Text where 1 <= it.char_count() <= 200
+pub type Seconds = Int where 1 <= it <= 3_600
 pub type ZoneName = Text where tzdata.load(it) is not none, "must be a name such as Europe/Paris"
 
 // One of the chain's shops.
 pub data Store { name: Name, time_zone: ZoneName }
 
-pub type State { pub stores: store.Table<Text, Store> = store.Table() }
+// What a person who isn't an admin may do. `manages` has the ids of stores.
+pub data Rights { is_marketer: Bool, manages: List<Text> }
+
+// `caller_id` is who the screen's current key signs in as.
+pub data Screen {
+  store: Text,
+  name: Name,
+  loop_seconds: Seconds,
+  caller_id: Text,
+  added_at: Moment,
+  retired_at: Moment? = none,
+}
+
+pub data ScreenIndexes { store: store.Index<Text>, caller_id: store.Index<Text> }
+
+pub ScreenIndexes is store.Indexes<Text, Screen> {
+  fn add_keys(edit self, _id: Text, screen: Screen) {
+    @store.add(screen.store)
+    if screen.retired_at is none { @caller_id.add_unique(screen.caller_id) }
+  }
+}
+
+pub type State {
+  pub stores: store.Table<Text, Store> = store.Table(),
+  pub people: store.Table<Text, Rights> = store.Table(),  // by member id
+  pub screens: store.Table<Text, Screen, store.InMemory, ScreenIndexes> = store.Table(),
+}
+
 pub State is store.Tables
+
+pub fn State.may_market(self, user_id: Str, role: Int) -> Bool {
+  role >= admin_role or (@people.get(user_id) is some(rights) and rights.is_marketer)
+}
+
+pub fn State.may_manage(self, user_id: Str, role: Int, store_id: Str) -> Bool {
+  role >= admin_role or (@people.get(user_id) is some(rights) and rights.manages.has(store_id))
+}
 
 pub const database = saved_state.Database<State>.new()
 
@@ -21,10 +57,14 @@ pub State is saved_state.Stored {
   keeps_members = true
 
   fn rules(before: State, after: State, edit tx: Tx) {
-    State { stores } = after  // A new table won't compile until it's listed here.
+    // A new table won't compile until it's listed here.
+    State { stores, people, screens } = after
 
-    by_admin = stores.all_changes(before.stores, (_, _, _) => tx.role >= admin_role)
-    tx.guard_rule("only an admin adds a store", by_admin)
+    is_admin = tx.role >= admin_role
+    by_admin = stores.all_changes(before.stores, (_, _, _) => is_admin)
+      and people.all_changes(before.people, (_, _, _) => is_admin)
+      and screens.all_changes(before.screens, (_, _, _) => is_admin)
+    tx.guard_rule("only an admin changes stores, people and screens", by_admin)
 
     // Promised seconds are worked out from the zone, so a new zone would rewrite them.
     zone_is_fixed = stores.all_changes(before.stores, (_, was, now) => {
@@ -32,5 +72,15 @@ pub State is saved_state.Stored {
     })
 
     tx.guard_rule("a store keeps its time zone", zone_is_fixed)
+
+    service_is_fixed = screens.all_changes(before.screens, (_, was, now) => {
+      old_screen = was else return true
+      screen = now else return false
+      old_screen.retired_at is none
+        and screen.store == old_screen.store
+        and screen.added_at == old_screen.added_at
+    })
+
+    tx.guard_rule("a screen's time in its store is never rewritten", service_is_fixed)
   }
 }

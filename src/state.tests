@@ -4,6 +4,16 @@
 fn sample_state() -> State {
   var state = State {}
   state.stores.put("soho", Store { name: "Soho", time_zone: "Europe/London" })
+  state.people.put("mia", Rights { is_marketer: true, manages: [] })
+  state.people.put("max", Rights { is_marketer: false, manages: ["soho"] })
+  state.screens.put("window", Screen {
+    store: "soho",
+    name: "Window",
+    loop_seconds: 60,
+    caller_id: "key:window",
+    added_at: Moment.epoch(),
+  })
+
   state
 }
 
@@ -23,4 +33,29 @@ test "only an admin adds a store, and it keeps its time zone" {
   expect not is_allowed("mia", state => state.stores.put("paris", paris))
   expect not is_allowed("admin", state => state.stores.put("soho", paris))
   expect not is_allowed("admin", state => state.stores.remove("soho"))
+}
+
+test "only an admin gives rights" {
+  everything = Rights { is_marketer: true, manages: ["soho"] }
+  expect is_allowed("admin", state => state.people.put("max", everything))
+  expect not is_allowed("max", state => state.people.put("max", everything))
+}
+
+fn edit_screen(edit state: State, change: fn(edit Screen)) {
+  expect state.screens.update("window", change)
+}
+
+test "only an admin changes a screen, and its time in its store is never rewritten" {
+  later = Moment.epoch() + 1h
+  expect is_allowed("admin", state => edit_screen(edit state, screen => screen.retired_at = later))
+  expect not is_allowed(
+    "max",
+    state => edit_screen(edit state, screen => screen.retired_at = later),
+  )
+  expect not is_allowed(
+    "admin",
+    state => edit_screen(edit state, screen => screen.added_at = later),
+  )
+  expect not is_allowed("admin", state => edit_screen(edit state, screen => screen.store = "paris"))
+  expect not is_allowed("admin", state => state.screens.remove("window"))
 }

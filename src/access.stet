@@ -1,0 +1,23 @@
+// Who may do what. A handler calls these inside its read or its change, so a right that has been
+// taken away ends at once. Routes that are only for admins take a `Staff` instead.
+import error
+import server/http { SignedIn }
+import ./state { Screen, State }
+
+// A screen's key works only on routes that have these options, and nothing else works there.
+pub const screens_only = http.Options { caller_kinds: ["team_key"] }
+
+// Returns the screen that is calling, and its id.
+pub fn own_screen(state: State, caller: SignedIn<Text>) -> (Text, Screen) {
+  state.screens.find(it => it.caller_id, caller.id) else fail error.new(401, code: "key_revoked")
+}
+
+// Marketers may look at every store, and managers at their own.
+pub fn may_see_store(state: State, caller: SignedIn<Text>, store_id: Str) -> Bool {
+  state.may_market(caller.id, caller.role) or state.may_manage(caller.id, caller.role, store_id)
+}
+
+pub fn require_store_visible(state: State, caller: SignedIn<Text>, store_id: Str) {
+  if not state.stores.has(store_id) { fail error.not_found() }
+  if not may_see_store(state, caller, store_id) { fail error.forbidden(code: "not_your_store") }
+}
