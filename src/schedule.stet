@@ -1,0 +1,108 @@
+// When something may play: a range of local dates, and windows of local time on each of them.
+//
+// An instant here is a whole number of seconds since 1970 in UTC. A "local second" is that plus the
+// zone's offset, so it counts what the clock on the shop's wall shows.
+import json { Json }
+import time { Date }
+import zone { Zone }
+
+pub const day_seconds = 86_400
+
+// A time on the wall clock, from "00:00" to "24:00".
+pub data ClockTime { minutes: Int } where 0 <= minutes <= 24 * 60
+
+pub ClockTime is Shown {
+  fn text(self) -> Text {
+    "{(@minutes / 60).zero_pad(2)}:{(@minutes % 60).zero_pad(2)}"
+  }
+}
+
+pub ClockTime is FromText {
+  misfit = "must be a time from 00:00 to 24:00"
+
+  fn read(text: Str) -> ClockTime? {
+    if text == "24:00" { return ClockTime { minutes: 24 * 60 } }
+    if text.size != 5 { return none }
+    parsed = try time.TimeOfDay.parse(text)
+    ClockTime { minutes: parsed.hour * 60 + parsed.minute }
+  }
+}
+
+pub data Window { from: ClockTime, until: ClockTime }
+pub Window is Json
+
+fn Window.start(self) -> Int { @from.minutes * 60 }
+fn Window.end(self) -> Int { @until.minutes * 60 }
+
+pub type Hours = List<Window>
+  where are_in_order(it), "must be 1 to 24 windows, in order and not overlapping"
+
+fn are_in_order(windows: [Window]) -> Bool {
+  for at, window in windows {
+    if window.start() >= window.end() { return false }
+    if at > 0 and window.start() < windows[at - 1].end() { return false }
+  }
+
+  1 <= windows.size <= 24
+}
+
+pub const all_day: Hours = [
+  Window { from: ClockTime { minutes: 0 }, until: ClockTime { minutes: 24 * 60 } },
+]
+
+pub data Schedule { first_day: Date, last_day: Date, hours: Hours = all_day }
+  where first_day <= last_day, "can't end before it starts"
+
+pub Schedule is Json
+
+// Returns the local second at which the window that has `local` in it closes, if there is one.
+fn Schedule.window_end(self, local: Int) -> Int? {
+  (day, second) = (local.floor_div(day_seconds), local.floor_mod(day_seconds))
+  if not (@first_day.day_number() <= day <= @last_day.day_number()) { return none }
+  window = try @hours.first_where(each => each.start() <= second < each.end())
+  day * day_seconds + window.end()
+}
+
+// Counts the scheduled local seconds before `local`.
+fn Schedule.seconds_before(self, local: Int) -> Int {
+  start = Int(@first_day.day_number()) * day_seconds
+  end = (Int(@last_day.day_number()) + 1) * day_seconds
+  elapsed = local.clamp(start, end) - start
+  (days, second) = (elapsed / day_seconds, elapsed % day_seconds)
+  @hours.sum(window => {
+    length = window.end() - window.start()
+    days * length + (second - window.start()).clamp(0, length)
+  })
+}
+
+// Returns the zone's offset at an instant, and how far that holds on the way to `limit`.
+fn offset_span(local_zone: Zone, at: Int, limit: Int) -> (Int, Int) {
+  moment = Moment.from_seconds(at)
+  change = local_zone.next_change(moment)?.seconds() else limit
+  (local_zone.offset_at(moment).seconds, min(change, limit))
+}
+
+// Counts the scheduled seconds that really pass from one instant until another. An hour that the
+// clocks skip isn't counted, and one that they repeat is counted twice.
+pub fn Schedule.airtime(self, local_zone: Zone, from: Int, until: Int) -> Int {
+  var total = 0, at = from
+  while at < until {
+    (offset, end) = offset_span(local_zone, at, until)
+    total += @seconds_before(end + offset) - @seconds_before(at + offset)
+    at = end
+  }
+
+  total
+}
+
+// Returns the first instant from `now` on that isn't scheduled, or `limit` if that's sooner.
+pub fn Schedule.on_air_until(self, local_zone: Zone, now: Int, limit: Int) -> Int {
+  var at = now
+  while at < limit {
+    (offset, end) = offset_span(local_zone, at, limit)
+    closes = @window_end(at + offset) else break
+    at = min(closes - offset, end)
+  }
+
+  at
+}
