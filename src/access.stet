@@ -21,3 +21,7 @@ pub fn require_store_visible(state: State, caller: SignedIn<Text>, store_id: Str
   if not state.stores.has(store_id) { fail error.not_found() }
   if not may_see_store(state, caller, store_id) { fail error.forbidden(code: "not_your_store") }
 }
+
+pub fn require_marketer(state: State, caller: SignedIn<Text>) {
+  if not state.may_market(caller.id, caller.role) { fail error.forbidden(code: "not_a_marketer") }
+}

@@ -10,6 +10,7 @@ import server/http
 import server/members
 import server/saved_state
 import ./accounts
+import ./advertisers
 import ./screens
 import ./people
 import ./state { admin_role, database }
@@ -20,6 +21,7 @@ fn add_routes(edit router: http.Router<Text>) {
   stores.add_routes(edit router)
   people.add_routes(edit router)
   screens.add_routes(edit router)
+  advertisers.add_routes(edit router)
   router.health("/healthz", () => true)
 }
 

@@ -46,3 +46,7 @@ pub fn add_screen(store: Str, loop_seconds: Int) -> (Text, TestClient) {
   reply = log_in("admin").post("/stores/{store}/screens", screen)
   (created(reply), with_key(reply))
 }
+
+pub fn add_advertiser(by: TestClient, category: Str) -> Text {
+  created(by.post("/advertisers", object("'name':'A brand','categories':['{category}']")))
+}

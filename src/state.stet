@@ -35,10 +35,19 @@ pub ScreenIndexes is store.Indexes<Text, Screen> {
   }
 }
 
+// A category has only one spelling, so that "Cola" and "cola " can't hide a rivalry.
+pub type Category = Text
+  where 1 <= it.size <= 60 and it.bytes.all(c => c is 'a'..='z' | '0'..='9' | '-'),
+    "must be lower-case letters, digits and hyphens"
+
+pub type Categories = List<Category> where it.size <= 20
+pub data Advertiser { name: Name, categories: Categories }
+
 pub type State {
   pub stores: store.Table<Text, Store> = store.Table(),
   pub people: store.Table<Text, Rights> = store.Table(),  // by member id
   pub screens: store.Table<Text, Screen, store.InMemory, ScreenIndexes> = store.Table(),
+  pub advertisers: store.Table<Text, Advertiser> = store.Table(),
 }
 
 pub State is store.Tables
@@ -58,7 +67,7 @@ pub State is saved_state.Stored {
 
   fn rules(before: State, after: State, edit tx: Tx) {
     // A new table won't compile until it's listed here.
-    State { stores, people, screens } = after
+    State { stores, people, screens, advertisers } = after
 
     is_admin = tx.role >= admin_role
     by_admin = stores.all_changes(before.stores, (_, _, _) => is_admin)
@@ -82,5 +91,10 @@ pub State is saved_state.Stored {
     })
 
     tx.guard_rule("a screen's time in its store is never rewritten", service_is_fixed)
+
+    is_marketer = before.may_market(tx.user_id, tx.role)
+    by_marketer =
+      advertisers.all_changes(before.advertisers, (_, _, now) => is_marketer and now is not none)
+    tx.guard_rule("only a marketer changes an advertiser, and nobody removes one", by_marketer)
   }
 }

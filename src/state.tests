@@ -6,6 +6,7 @@ fn sample_state() -> State {
   state.stores.put("soho", Store { name: "Soho", time_zone: "Europe/London" })
   state.people.put("mia", Rights { is_marketer: true, manages: [] })
   state.people.put("max", Rights { is_marketer: false, manages: ["soho"] })
+  state.advertisers.put("fizz", Advertiser { name: "Fizz", categories: ["cola"] })
   state.screens.put("window", Screen {
     store: "soho",
     name: "Window",
@@ -58,4 +59,11 @@ test "only an admin changes a screen, and its time in its store is never rewritt
   )
   expect not is_allowed("admin", state => edit_screen(edit state, screen => screen.store = "paris"))
   expect not is_allowed("admin", state => state.screens.remove("window"))
+}
+
+test "only a marketer changes an advertiser, and nobody removes one" {
+  changed = Advertiser { name: "Fizz", categories: [] }
+  expect is_allowed("mia", state => state.advertisers.put("fizz", changed))
+  expect not is_allowed("max", state => state.advertisers.put("fizz", changed))
+  expect not is_allowed("mia", state => state.advertisers.remove("fizz"))
 }
