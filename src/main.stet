@@ -10,6 +10,7 @@ import server/http
 import server/members
 import server/saved_state
 import ./accounts
+import ./campaigns
 import ./advertisers
 import ./screens
 import ./people
@@ -22,6 +23,7 @@ fn add_routes(edit router: http.Router<Text>) {
   people.add_routes(edit router)
   screens.add_routes(edit router)
   advertisers.add_routes(edit router)
+  campaigns.add_routes(edit router)
   router.health("/healthz", () => true)
 }
 

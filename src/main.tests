@@ -2,13 +2,15 @@
 import server/access_test { Customer }
 import server/request_search
 import server/scenarios
-import ./scenes { add_advertiser, add_screen, add_store, log_in, manager, marketer, with_server }
+import ./scenes {
+  add_advertiser, add_screen, add_store, Booking, log_in, manager, marketer, with_server,
+}
 
 fn set_up_chain(name: Str) -> Customer {
   store = add_store("Europe/London")
   (mia, max) = (marketer("{name}-marketer"), manager("{name}-manager", store))
   (_, screen) = add_screen(store, 60)
-  _ = add_advertiser(mia, "cola")
+  _ = Booking { advertiser: add_advertiser(mia, "cola") }.book(mia)
   Customer { people: [log_in("admin"), mia, max, screen] }
 }
 

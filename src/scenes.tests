@@ -50,3 +50,35 @@ pub fn add_screen(store: Str, loop_seconds: Int) -> (Text, TestClient) {
 pub fn add_advertiser(by: TestClient, category: Str) -> Text {
   created(by.post("/advertisers", object("'name':'A brand','categories':['{category}']")))
 }
+
+// Each clip in a test is known by one hex digit, which its hash repeats.
+pub fn hash(clip: Str) -> Text { clip.repeat(64) }
+
+fn file(clip: Str) -> Text {
+  object("'url':'https://media.example/{clip}.mp4','sha256':'{hash(clip)}'")
+}
+
+pub data Booking {
+  advertiser: Text,
+  clip: Text = "a",
+  seconds: Int = 15,
+  share: Text = "25",
+  gap: Int = 0,
+  first_day: Text = "2027-03-01",
+  last_day: Text = "2027-03-31",
+  from: Text = "00:00",
+  until: Text = "24:00",
+  store: Text? = none,
+}
+
+pub fn Booking.body(self) -> Text {
+  hours = object("'from':'{@from}','until':'{@until}'")
+  schedule = object("'first_day':'{@first_day}','last_day':'{@last_day}','hours':[{hours}]")
+  stores = if @store is some(id) { "['{id}']" } else { "null" }
+  object(
+    "'name':'Spring','advertiser':'{@advertiser}','file':{file(@clip)},'seconds':{@seconds},"
+      + "'share_percent':{@share},'min_gap_seconds':{@gap},'schedule':{schedule},'stores':{stores}"
+  )
+}
+
+pub fn Booking.book(self, by: TestClient) -> Text { created(by.post("/campaigns", @body())) }

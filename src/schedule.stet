@@ -106,3 +106,6 @@ pub fn Schedule.on_air_until(self, local_zone: Zone, now: Int, limit: Int) -> In
 
   at
 }
+
+// Returns a date that no store's calendar is behind, whatever its zone.
+pub fn earliest_date(now: Moment) -> Date { time.date(now - 24h) }

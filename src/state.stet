@@ -1,8 +1,12 @@
 // The stored data, and the rules that every change to it has to pass. Rows are kept in memory, and
 // each change is synced to disk before its response is sent.
+import json { Json }
+import time { Date }
 import tzdata
 import server/saved_state { Tx }
 import server/store
+import ./media { File }
+import ./schedule { Schedule }
 
 pub const admin_role = 1
 
@@ -43,11 +47,43 @@ pub type Category = Text
 pub type Categories = List<Category> where it.size <= 20
 pub data Advertiser { name: Name, categories: Categories }
 
+pub type Percent = Decimal(2)
+pub type Share = Percent where 0 < it <= 100
+pub const whole_share = 10_000  // 100%, in a Share's units
+
+pub type Gap = Int where 0 <= it <= 3_600
+
+pub type StoreIds = List<Text>
+  where not it.is_empty(), "can't be empty. Leave it out for all stores"
+
+// What a marketer books. `min_gap_seconds` is the least time from the end of one play of the clip
+// to the start of the next, and `stores` is none for every store, including those added later.
+pub data Terms is Json {
+  name: Name,
+  advertiser: Text,
+  file: File,
+  seconds: Seconds,
+  share_percent: Share,
+  min_gap_seconds: Gap = 0,
+  schedule: Schedule,
+  stores: StoreIds? = none,
+}
+
+pub data Campaign { terms: Terms, booked_at: Moment, stopped_at: Moment? = none }
+pub data CampaignIndexes { runs_until: store.Index<Date> }
+
+pub CampaignIndexes is store.Indexes<Text, Campaign> {
+  fn add_keys(edit self, _id: Text, campaign: Campaign) {
+    if campaign.stopped_at is none { @runs_until.add(campaign.terms.schedule.last_day) }
+  }
+}
+
 pub type State {
   pub stores: store.Table<Text, Store> = store.Table(),
   pub people: store.Table<Text, Rights> = store.Table(),  // by member id
   pub screens: store.Table<Text, Screen, store.InMemory, ScreenIndexes> = store.Table(),
   pub advertisers: store.Table<Text, Advertiser> = store.Table(),
+  pub campaigns: store.Table<Text, Campaign, store.InMemory, CampaignIndexes> = store.Table(),
 }
 
 pub State is store.Tables
@@ -60,6 +96,11 @@ pub fn State.may_manage(self, user_id: Str, role: Int, store_id: Str) -> Bool {
   role >= admin_role or (@people.get(user_id) is some(rights) and rights.manages.has(store_id))
 }
 
+// Returns the ids of the campaigns that may still play somewhere, now or later.
+pub fn State.unfinished_campaigns(self, now: Moment) -> List<Text> {
+  @campaigns.all_by(it => it.runs_until).from(schedule.earliest_date(now)).keys()
+}
+
 pub const database = saved_state.Database<State>.new()
 
 pub State is saved_state.Stored {
@@ -67,7 +108,7 @@ pub State is saved_state.Stored {
 
   fn rules(before: State, after: State, edit tx: Tx) {
     // A new table won't compile until it's listed here.
-    State { stores, people, screens, advertisers } = after
+    State { stores, people, screens, advertisers, campaigns } = after
 
     is_admin = tx.role >= admin_role
     by_admin = stores.all_changes(before.stores, (_, _, _) => is_admin)
@@ -96,5 +137,15 @@ pub State is saved_state.Stored {
     by_marketer =
       advertisers.all_changes(before.advertisers, (_, _, now) => is_marketer and now is not none)
     tx.guard_rule("only a marketer changes an advertiser, and nobody removes one", by_marketer)
+
+    booked_by_marketer = campaigns.all_changes(before.campaigns, (_, _, _) => is_marketer)
+    tx.guard_rule("only a marketer changes a campaign", booked_by_marketer)
+
+    only_stopped = campaigns.all_changes(before.campaigns, (_, was, now) => {
+      old_campaign = was else return true
+      old_campaign.stopped_at is none and now == Campaign { ..old_campaign, stopped_at: tx.now }
+    })
+
+    tx.guard_rule("a campaign can be stopped, but not rewritten", only_stopped)
   }
 }

@@ -1,12 +1,30 @@
 // These tests break each rule in `State.rules` on purpose. The routes never do, so nothing else
 // would notice if a rule were weakened or removed.
 
+fn sample_campaign() -> Campaign {
+  terms = Terms {
+    name: "Spring",
+    advertiser: "fizz",
+    file: File { url: "https://media.example/a.mp4", sha256: "a".repeat(64) },
+    seconds: 15,
+    share_percent: 25,
+    schedule: sample_schedule(),
+  }
+
+  Campaign { terms, booked_at: Moment.epoch() }
+}
+
+fn sample_schedule() -> Schedule {
+  Schedule { first_day: Date.from_day_number(0), last_day: Date.from_day_number(9) }
+}
+
 fn sample_state() -> State {
   var state = State {}
   state.stores.put("soho", Store { name: "Soho", time_zone: "Europe/London" })
   state.people.put("mia", Rights { is_marketer: true, manages: [] })
   state.people.put("max", Rights { is_marketer: false, manages: ["soho"] })
   state.advertisers.put("fizz", Advertiser { name: "Fizz", categories: ["cola"] })
+  state.campaigns.put("spring", sample_campaign())
   state.screens.put("window", Screen {
     store: "soho",
     name: "Window",
@@ -66,4 +84,15 @@ test "only a marketer changes an advertiser, and nobody removes one" {
   expect is_allowed("mia", state => state.advertisers.put("fizz", changed))
   expect not is_allowed("max", state => state.advertisers.put("fizz", changed))
   expect not is_allowed("mia", state => state.advertisers.remove("fizz"))
+}
+
+test "only a marketer changes a campaign, and only by stopping it now" {
+  stopped = Campaign { ..sample_campaign(), stopped_at: Moment.epoch() }
+  backdated = Campaign { ..stopped, stopped_at: Moment.epoch() - 1h }
+  smaller = Campaign { ..stopped, terms: Terms { ..stopped.terms, share_percent: 5 } }
+  expect is_allowed("mia", state => state.campaigns.put("spring", stopped))
+  expect not is_allowed("max", state => state.campaigns.put("spring", stopped))
+  expect not is_allowed("mia", state => state.campaigns.put("spring", backdated))
+  expect not is_allowed("mia", state => state.campaigns.put("spring", smaller))
+  expect not is_allowed("mia", state => state.campaigns.remove("spring"))
 }
