@@ -25,3 +25,10 @@ pub fn require_store_visible(state: State, caller: SignedIn<Text>, store_id: Str
 pub fn require_marketer(state: State, caller: SignedIn<Text>) {
   if not state.may_market(caller.id, caller.role) { fail error.forbidden(code: "not_a_marketer") }
 }
+
+pub fn require_manager(state: State, caller: SignedIn<Text>, store_id: Str) {
+  if not state.stores.has(store_id) { fail error.not_found() }
+  if not state.may_manage(caller.id, caller.role, store_id) {
+    fail error.forbidden(code: "not_your_store")
+  }
+}

@@ -10,6 +10,7 @@ import server/http
 import server/members
 import server/saved_state
 import ./accounts
+import ./notices
 import ./campaigns
 import ./advertisers
 import ./screens
@@ -24,6 +25,7 @@ fn add_routes(edit router: http.Router<Text>) {
   screens.add_routes(edit router)
   advertisers.add_routes(edit router)
   campaigns.add_routes(edit router)
+  notices.add_routes(edit router)
   router.health("/healthz", () => true)
 }
 

@@ -82,3 +82,10 @@ pub fn Booking.body(self) -> Text {
 }
 
 pub fn Booking.book(self, by: TestClient) -> Text { created(by.post("/campaigns", @body())) }
+
+// A notice of 10 seconds, for all of March.
+pub fn notice_body(text: Str, clip: Str? = none) -> Text {
+  schedule = object("'first_day':'2027-03-01','last_day':'2027-03-31'")
+  picture = if clip is some(digit) { file(digit) } else { "null" }
+  object("'text':'{text}','file':{picture},'seconds':10,'schedule':{schedule}")
+}

@@ -78,12 +78,23 @@ pub CampaignIndexes is store.Indexes<Text, Campaign> {
   }
 }
 
+pub type NoticeText = Text where 1 <= it.char_count() <= 1_000
+
+// The screen draws a notice's text itself, over its file if it has one.
+pub data Notice is Json {
+  text: NoticeText,
+  file: File? = none,
+  seconds: Seconds,
+  schedule: Schedule,
+}
+
 pub type State {
   pub stores: store.Table<Text, Store> = store.Table(),
   pub people: store.Table<Text, Rights> = store.Table(),  // by member id
   pub screens: store.Table<Text, Screen, store.InMemory, ScreenIndexes> = store.Table(),
   pub advertisers: store.Table<Text, Advertiser> = store.Table(),
   pub campaigns: store.Table<Text, Campaign, store.InMemory, CampaignIndexes> = store.Table(),
+  pub notices: store.Table<(Text, Text), Notice> = store.Table(),  // by store and id
 }
 
 pub State is store.Tables
@@ -108,7 +119,7 @@ pub State is saved_state.Stored {
 
   fn rules(before: State, after: State, edit tx: Tx) {
     // A new table won't compile until it's listed here.
-    State { stores, people, screens, advertisers, campaigns } = after
+    State { stores, people, screens, advertisers, campaigns, notices } = after
 
     is_admin = tx.role >= admin_role
     by_admin = stores.all_changes(before.stores, (_, _, _) => is_admin)
@@ -147,5 +158,11 @@ pub State is saved_state.Stored {
     })
 
     tx.guard_rule("a campaign can be stopped, but not rewritten", only_stopped)
+
+    by_manager = notices.all_changes(before.notices, ((store_id, _), _, _) => {
+      before.may_manage(tx.user_id, tx.role, store_id)
+    })
+
+    tx.guard_rule("only a store's managers change its notices", by_manager)
   }
 }

@@ -96,3 +96,10 @@ test "only a marketer changes a campaign, and only by stopping it now" {
   expect not is_allowed("mia", state => state.campaigns.put("spring", smaller))
   expect not is_allowed("mia", state => state.campaigns.remove("spring"))
 }
+
+test "only a store's managers change its notices" {
+  notice = Notice { text: "Closing early", seconds: 10, schedule: sample_schedule() }
+  expect is_allowed("max", state => state.notices.put(("soho", "1"), notice))
+  expect not is_allowed("max", state => state.notices.put(("paris", "1"), notice))
+  expect not is_allowed("mia", state => state.notices.put(("soho", "1"), notice))
+}
