@@ -4,8 +4,10 @@ import json { Json }
 import server/http { Created, Reply, Request, Response, SignedIn }
 import server/verbs { Verbs }
 import ./access
+import ./media { File }
 import ./paging { Listing, Wanted }
-import ./state { database, Notice }
+import ./schedule { Schedule }
+import ./state { database, Notice, NoticeText, Seconds }
 
 // Each poll looks at all of a store's notices.
 const max_per_store = 200
@@ -16,9 +18,16 @@ pub fn add_routes(edit router: http.Router<Text>) {
   router.write("DELETE /stores/:id/notices/:notice_id", remove)
 }
 
+data NewNotice is Json {
+  text: NoticeText,
+  file: File? = none,
+  seconds: Seconds,
+  schedule: Schedule,
+}
+
 data NoticeView is Json { id: Text, notice: Notice }
 
-fn create(caller: SignedIn<Text>, request: Request, id: Str, notice: Notice) -> Response {
+fn create(caller: SignedIn<Text>, request: Request, id: Str, new: NewNotice) -> Response {
   database.write(request, caller, (state, tx) => {
     access.require_manager(state, caller, id)
     if state.notices.count_under(id) >= max_per_store {
@@ -26,6 +35,7 @@ fn create(caller: SignedIn<Text>, request: Request, id: Str, notice: Notice) -> 
     }
 
     notice_id = tx.new_id()
+    notice = Notice { text: new.text, file: new.file, seconds: new.seconds, schedule: new.schedule }
     state.notices.insert((id, notice_id), notice)
     Created(NoticeView { id: notice_id, notice }).respond()
   })
