@@ -10,6 +10,7 @@ import server/http
 import server/members
 import server/saved_state
 import ./accounts
+import ./downloads
 import ./notices
 import ./campaigns
 import ./advertisers
@@ -26,6 +27,7 @@ fn add_routes(edit router: http.Router<Text>) {
   advertisers.add_routes(edit router)
   campaigns.add_routes(edit router)
   notices.add_routes(edit router)
+  downloads.add_routes(edit router)
   router.health("/healthz", () => true)
 }
 

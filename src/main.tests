@@ -3,8 +3,8 @@ import server/access_test { Customer }
 import server/request_search
 import server/scenarios
 import ./scenes {
-  add_advertiser, add_screen, add_store, Booking, log_in, manager, marketer, notice_body,
-  with_server,
+  add_advertiser, add_screen, add_store, Booking, confirm_files, log_in, manager, marketer,
+  notice_body, with_server,
 }
 
 fn set_up_chain(name: Str) -> Customer {
@@ -13,6 +13,7 @@ fn set_up_chain(name: Str) -> Customer {
   (_, screen) = add_screen(store, 60)
   _ = Booking { advertiser: add_advertiser(mia, "cola") }.book(mia)
   _ = max.post("/stores/{store}/notices", notice_body("Hello from {name}"))
+  confirm_files(screen, ["a"])
   Customer { people: [log_in("admin"), mia, max, screen] }
 }
 

@@ -89,3 +89,8 @@ pub fn notice_body(text: Str, clip: Str? = none) -> Text {
   picture = if clip is some(digit) { file(digit) } else { "null" }
   object("'text':'{text}','file':{picture},'seconds':10,'schedule':{schedule}")
 }
+
+pub fn confirm_files(screen: TestClient, clips: [Str]) {
+  hashes = clips.map(clip => "'{hash(clip)}'").join(",")
+  expect screen.put("/screen/files", object("'downloaded':[{hashes}]")).status() == 204
+}

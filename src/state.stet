@@ -3,9 +3,10 @@
 import json { Json }
 import time { Date }
 import tzdata
+import zone { Zone }
 import server/saved_state { Tx }
 import server/store
-import ./media { File }
+import ./media { File, Sha256 }
 import ./schedule { Schedule }
 
 pub const admin_role = 1
@@ -69,6 +70,8 @@ pub data Terms is Json {
   stores: StoreIds? = none,
 }
 
+pub fn Terms.covers(self, store_id: Str) -> Bool { @stores?.has(store_id) else true }
+
 pub data Campaign { terms: Terms, booked_at: Moment, stopped_at: Moment? = none }
 pub data CampaignIndexes { runs_until: store.Index<Date> }
 
@@ -95,6 +98,7 @@ pub type State {
   pub advertisers: store.Table<Text, Advertiser> = store.Table(),
   pub campaigns: store.Table<Text, Campaign, store.InMemory, CampaignIndexes> = store.Table(),
   pub notices: store.Table<(Text, Text), Notice> = store.Table(),  // by store and id
+  pub downloads: store.Table<Text, Set<Sha256>> = store.Table(),   // what each screen has confirmed
 }
 
 pub State is store.Tables
@@ -112,6 +116,20 @@ pub fn State.unfinished_campaigns(self, now: Moment) -> List<Text> {
   @campaigns.all_by(it => it.runs_until).from(schedule.earliest_date(now)).keys()
 }
 
+// Returns the unfinished campaigns that are booked for a store, with their ids.
+pub fn State.campaigns_in(self, store_id: Str, now: Moment) -> List<(Text, Campaign)> {
+  @campaigns.get_all(@unfinished_campaigns(now))
+    .filter(((_, campaign)) => campaign.terms.covers(store_id))
+}
+
+pub fn State.zone_of(self, store_id: Str) -> Zone {
+  shop = @stores.get(store_id) else panic("a store is never removed")
+  tzdata.load(shop.time_zone) else panic("a ZoneName is a known zone")
+}
+
+// Returns the files that a screen has confirmed downloading.
+pub fn State.files_on(self, screen_id: Str) -> Set<Sha256> { @downloads.get(screen_id) else Set() }
+
 pub const database = saved_state.Database<State>.new()
 
 pub State is saved_state.Stored {
@@ -119,7 +137,7 @@ pub State is saved_state.Stored {
 
   fn rules(before: State, after: State, edit tx: Tx) {
     // A new table won't compile until it's listed here.
-    State { stores, people, screens, advertisers, campaigns, notices } = after
+    State { stores, people, screens, advertisers, campaigns, notices, downloads } = after
 
     is_admin = tx.role >= admin_role
     by_admin = stores.all_changes(before.stores, (_, _, _) => is_admin)
@@ -164,5 +182,9 @@ pub State is saved_state.Stored {
     })
 
     tx.guard_rule("only a store's managers change its notices", by_manager)
+
+    own_screen = before.screens.find(it => it.caller_id, tx.user_id)?.0
+    by_screen = downloads.all_changes(before.downloads, (id, _, _) => own_screen == id)
+    tx.guard_rule("a screen speaks only for itself", by_screen)
   }
 }

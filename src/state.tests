@@ -103,3 +103,10 @@ test "only a store's managers change its notices" {
   expect not is_allowed("max", state => state.notices.put(("paris", "1"), notice))
   expect not is_allowed("mia", state => state.notices.put(("soho", "1"), notice))
 }
+
+test "only a screen itself confirms its files" {
+  files = Set<Sha256>.of(["a".repeat(64)])
+  expect is_allowed("key:window", state => state.downloads.put("window", files))
+  expect not is_allowed("key:window", state => state.downloads.put("door", files))
+  expect not is_allowed("admin", state => state.downloads.put("window", files))
+}
