@@ -7,7 +7,8 @@ import ./access
 import ./media { File }
 import ./paging { Listing, Wanted }
 import ./schedule { Schedule }
-import ./state { database, Notice, NoticeText, Seconds }
+import ./state { database, Notice, NoticeText }
+import ./timeline { Seconds }
 
 // Each poll looks at all of a store's notices.
 const max_per_store = 200

@@ -9,7 +9,8 @@ import server/saved_state { Tx }
 import server/verbs { Verbs }
 import ./access
 import ./paging { Listing, Wanted }
-import ./state { database, Name, Screen, Seconds, State }
+import ./state { database, Name, Screen, State }
+import ./timeline { Seconds }
 
 pub fn add_routes(edit router: http.Router<Text>) {
   router.write("POST /stores/:id/screens", create)

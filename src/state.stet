@@ -8,11 +8,11 @@ import server/saved_state { Tx }
 import server/store
 import ./media { File, Sha256 }
 import ./schedule { Schedule }
+import ./timeline { Gap, Seconds }
 
 pub const admin_role = 1
 
 pub type Name = Text where 1 <= it.char_count() <= 200
-pub type Seconds = Int where 1 <= it <= 3_600
 pub type ZoneName = Text where tzdata.load(it) is not none, "must be a name such as Europe/Paris"
 
 // One of the chain's shops.
@@ -51,8 +51,6 @@ pub data Advertiser { name: Name, categories: Categories }
 pub type Percent = Decimal(2)
 pub type Share = Percent where 0 < it <= 100
 pub const whole_share = 10_000  // 100%, in a Share's units
-
-pub type Gap = Int where 0 <= it <= 3_600
 
 pub type StoreIds = List<Text>
   where not it.is_empty(), "can't be empty. Leave it out for all stores"
