@@ -6,8 +6,9 @@ import server/http { Created, Reply, Request, Response, SignedIn }
 import server/verbs { Verbs }
 import ./access
 import ./paging { Listing, Wanted }
+import ./planner { whole_share }
 import ./schedule
-import ./state { Campaign, database, Terms, whole_share }
+import ./state { Campaign, database, Terms }
 
 // Each poll looks at every campaign that hasn't finished.
 const max_unfinished = 1_000

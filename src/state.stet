@@ -50,7 +50,6 @@ pub data Advertiser { name: Name, categories: Categories }
 
 pub type Percent = Decimal(2)
 pub type Share = Percent where 0 < it <= 100
-pub const whole_share = 10_000  // 100%, in a Share's units
 
 pub type StoreIds = List<Text>
   where not it.is_empty(), "can't be empty. Leave it out for all stores"

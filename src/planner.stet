@@ -1,0 +1,128 @@
+// Composes one loop for one screen. It decides which play is added next, until nothing more is
+// wanted or fits.
+import ./arrangement { busy_seconds, Packing }
+import ./timeline { Brand, Cue, is_sound, Item, keeps_rivals_apart, Seconds, Slot, Stage }
+
+pub const whole_share = 10_000  // A share is in hundredths of a percent.
+
+// A campaign's seconds on this screen. `promised` runs to the end of the new loop.
+pub data Progress { promised: Size, delivered: Size }
+
+fn Progress.part_with(self, more: Int) -> F64 { F64(@delivered + more) / F64(max(@promised, 1)) }
+
+pub data Demand { share: Int, total: Progress, this_hour: Progress } where 0 < share <= whole_share
+
+// Something that's scheduled on the screen now. A notice has no demand, and wants one play.
+pub data Candidate { item: Item, demand: Demand? = none }
+
+// Plays are added in this order. A notice is `reserved` if it's in the notices' part of the loop.
+type Tier = reserved_notice | share | make_up | extra_notice
+
+// Notices come before campaigns for this part of a loop, and after them for the rest.
+const notice_percent = 25
+
+// The lowest turn goes first: by tier, and then by the part of its promise that a campaign has had.
+// The current hour counts before the total. Otherwise a new campaign that overbooks a screen would
+// push an old one off it, since a day's loss is a small part of the old one's total.
+type Turn = (Int, F64, F64)
+
+// Returns the turn of a campaign's next play in this loop, or none if it has enough.
+fn Demand.turn(self, seconds: Seconds, length: Seconds, plays: Int) -> Turn? {
+  usual_plays = (@share * length).ceil_div(whole_share * seconds)
+  planned = plays * seconds
+  owed = @total.promised - @total.delivered - planned
+  tier: Tier = if plays < usual_plays and owed > 0 {
+    :share
+  } else if plays < 2 * usual_plays and owed >= seconds {
+    // The limit keeps a long outage, or reports that are late, from flooding a loop with one clip.
+    :make_up
+  } else {
+    return none
+  }
+
+  (Int(tier), @this_hour.part_with(planned), @total.part_with(planned))
+}
+
+// Notices are taken in the order that they're given.
+fn reserve_notices(candidates: [Candidate], length: Seconds) -> Set<Int> {
+  var reserved = Set<Int>(), room = length * notice_percent / 100
+  for index, candidate in candidates {
+    if candidate.demand is none and candidate.item.seconds <= room {
+      reserved.add(index)
+      room -= candidate.item.seconds
+    }
+  }
+
+  reserved
+}
+
+fn Candidate.turn(self, is_reserved: Bool, length: Seconds, plays: Int) -> Turn? {
+  if @demand is some(demand) { return demand.turn(@item.seconds, length, plays) }
+  if plays > 0 { return none }
+  (Int(if is_reserved { Tier.reserved_notice } else { Tier.extra_notice }), 0.0, 0.0)
+}
+
+// Returns the plays that fit, and whether that's all that were wanted.
+fn fill(stage: Stage, candidates: [Candidate], packing: Packing) -> (List<Cue>, Bool) {
+  claim is_sound(stage, result.0)
+
+  reserved = reserve_notices(candidates, stage.length)
+  var plays = List.filled(candidates.size, 0)
+  var turns =
+    List.filled_by(candidates.size, at => candidates[at].turn(reserved.has(at), stage.length, 0))
+  var cues = List<Cue>(), has_all = true
+  while next_turn(turns) is some(at) {
+    invariant is_sound(stage, cues)
+
+    if arrangement.with_play(stage, cues, at, packing) is some(more) {
+      cues = more
+      plays[at] += 1
+      turns[at] = candidates[at].turn(reserved.has(at), stage.length, plays[at])
+    } else {
+      turns[at] = none
+      has_all = false
+    }
+  }
+
+  (cues, has_all)
+}
+
+fn next_turn(turns: [Turn?]) -> Size? {
+  var best: (Size, Turn)? = none
+  for at, turn in turns {
+    key = turn else continue
+    if best is none or (best is some((_, lowest)) and key < lowest) { best = (at, key) }
+  }
+
+  best?.0
+}
+
+// `downloaded` has the hashes that the screen has confirmed, and `follows` has the advertisers who
+// may be on it just before this loop.
+pub fn compose(
+  length: Seconds,
+  candidates: [Candidate],
+  downloaded: Set<Text>,
+  follows: [Brand],
+) -> List<Slot> {
+  claim result.sum(slot => slot.seconds) == length
+  claim every slot in result {
+    slot.seconds > 0
+      and if slot.item is some(item) {
+        slot.seconds == item.seconds and if item.file is some(hash) { downloaded.has(hash) }
+      }
+  }
+
+  claim keeps_rivals_apart(result, follows)
+
+  playable = candidates.filter(each => each.item.file.map(hash => downloaded.has(hash)) else true)
+  stage = Stage(playable.map(each => each.item), length, follows)
+  (spread, has_all) = fill(stage, playable, :spread)
+  var cues = spread
+  if not has_all {
+    (tight, _) = fill(stage, playable, :tight)
+    if busy_seconds(tight) > busy_seconds(cues) { cues = tight }
+  }
+
+  stage.slots(arrangement.spread_out(stage, cues))
+}

@@ -1,0 +1,190 @@
+// A campaign that has had all that it was promised, until this loop of `length` seconds. Its file
+// has its name.
+fn ad(
+  name: Str,
+  category: Str,
+  seconds: Seconds,
+  percent: Int,
+  length: Int,
+  behind: Int = 0,
+) -> Candidate {
+  brand = Brand { id: name, categories: [category] }
+  due = length * percent / 100
+  Candidate {
+    item: Item { source: :campaign(name), seconds, until: 0, file: name, brand },
+    demand: Demand {
+      share: percent * 100,
+      total: Progress { promised: 10_000 + behind + due, delivered: 10_000 },
+      this_hour: Progress { promised: due, delivered: 0 },
+    },
+  }
+}
+
+fn notice(name: Str, seconds: Seconds) -> Candidate {
+  Candidate { item: Item { source: :notice(name, "Hello"), seconds, until: 0 } }
+}
+
+fn name_of(slot: Slot) -> Text {
+  match slot.item?.source {
+    some(:campaign(id)) | some(:notice(id, _)) => id
+    none => "filler"
+  }
+}
+
+fn with_all_files(length: Seconds, candidates: [Candidate]) -> List<Slot> {
+  compose(length, candidates, Set.of(candidates.filter_map(each => each.item.file)), [])
+}
+
+fn seconds_of(slots: [Slot], name: Str) -> Int {
+  slots.filter(slot => name_of(slot) == name).sum(slot => slot.seconds)
+}
+
+test "each campaign gets its share, and filler gets the rest" {
+  slots = with_all_files(120, [ad("a", "cola", 15, 25, 120), ad("b", "shoes", 20, 50, 120)])
+  expect ["a", "b", "filler"].map(name => seconds_of(slots, name)) == [30, 60, 30]
+}
+
+test "a clip that isn't downloaded is left out" {
+  slots =
+    compose(60, [ad("a", "cola", 15, 25, 60), ad("b", "shoes", 15, 25, 60)], Set.of(["b"]), [])
+  expect slots.map(name_of) == ["b", "filler"]
+}
+
+test "an overbooked loop is split in proportion to the shares" {
+  slots = with_all_files(120, [ad("a", "cola", 10, 100, 120), ad("b", "shoes", 10, 50, 120)])
+  expect ["a", "b"].map(name => seconds_of(slots, name)) == [80, 40]
+}
+
+test "a shortfall is made up from spare time, at up to twice the usual plays" {
+  other = ad("b", "shoes", 10, 50, 100)
+  for (behind, seconds) in [(-20, 0), (0, 20), (9, 20), (10, 30), (5_000, 40)] {
+    slots = with_all_files(100, [ad("a", "cola", 10, 20, 100, behind), other])
+    expect seconds_of(slots, "a") == seconds and seconds_of(slots, "b") == 50
+  }
+
+  full = with_all_files(100, [ad("a", "cola", 10, 20, 100, 5_000), ad("b", "shoes", 10, 80, 100)])
+  expect seconds_of(full, "a") == 20 and seconds_of(full, "b") == 80
+}
+
+test "notices have first call on a quarter of the loop, and then get what's spare" {
+  notices = [notice("n1", 10), notice("n2", 10), notice("n3", 10)]
+  for (percent, expected) in [(100, [10, 10, 0, 60]), (50, [10, 10, 10, 40])] {
+    slots = with_all_files(80, [ad("a", "cola", 10, percent, 80)] + notices)
+    expect ["n1", "n2", "n3", "a"].map(name => seconds_of(slots, name)) == expected
+  }
+}
+
+test "two rivals who book most of a loop both get their shares" {
+  slots = with_all_files(200, [ad("a", "cola", 10, 45, 200), ad("b", "cola", 10, 45, 200)])
+  expect ["a", "b"].map(name => seconds_of(slots, name)) == [90, 90]
+}
+
+type Small = Int where 0 <= it <= 3
+type Short = Int where 1 <= it <= 40
+type Length = Int where 1 <= it <= 150
+type Percent = Int where 1 <= it <= 100
+
+data Drawn {
+  advertiser: Small,
+  seconds: Short,
+  percent: Percent,
+  min_gap: Short?,
+  is_downloaded: Bool,
+}
+
+// Each advertiser is a rival of the next: 0 and 1 have category 1 in common, and so on.
+fn brand(number: Small) -> Brand {
+  Brand { id: "{number}", categories: ["{number}", "{number + 1}"] }
+}
+
+// This looks at what a shopper would see, second by second, and calls none of the rules' own code.
+test "a loop that's played twice breaks no rule" (
+  length: Length,
+  drawn: List<Drawn>,
+  before: Small,
+) {
+  var candidates = List<Candidate>(), downloaded = Set<Text>()
+  for at, each in drawn {
+    var candidate = ad("{at}", "", each.seconds, each.percent, length)
+    candidate.item.brand = brand(each.advertiser)
+    candidate.item.min_gap = each.min_gap else 0
+    candidates.push(candidate)
+    if each.is_downloaded { downloaded.add("{at}") }
+  }
+
+  slots = compose(length, candidates, downloaded, [brand(before)])
+  var now = 0, on_screen: Small? = before, ended = Map<Int, Int>()
+  for slot in slots + slots {
+    if name_of(slot).to_int() is some(at) {
+      clip = drawn[at]
+      expect clip.is_downloaded and slot.seconds == clip.seconds
+      if on_screen is some(previous) { expect (previous - clip.advertiser).abs() != 1 }
+      if ended.get(at) is some(end) { expect now - end >= (clip.min_gap else 0) }
+      ended[at] = now + slot.seconds
+      on_screen = clip.advertiser
+    } else {
+      on_screen = none
+    }
+
+    now += slot.seconds
+  }
+
+  expect now == 2 * length
+
+  // A loop of nothing but filler would pass all of that.
+  if drawn.any(
+    clip => clip.is_downloaded
+      and length * clip.percent >= 100
+      and clip.seconds + max(clip.min_gap else 0, 2) <= length
+  ) {
+    expect not ended.is_empty()
+  }
+}
+
+// Plays one loop after another for ten hours, and returns each campaign's percentage of the time.
+// The screen reports and polls after each `passes` of a loop.
+fn long_run(length: Seconds, start: [Candidate], passes: Int = 1) -> List<Int> {
+  var totals = List.filled(start.size, 0), hourly = List.filled(start.size, 0)
+  for now in 0..36_000 by passes * length {
+    if now % 3_600 == 0 { hourly = List.filled(start.size, 0) }
+    candidates = List.filled_by(start.size, at => {
+      share = start[at].demand?.share else panic("it's a campaign")
+      Candidate {
+        ..start[at],
+        demand: Demand {
+          share,
+          total: Progress { promised: (now + length) * share / whole_share, delivered: totals[at] },
+          this_hour: Progress {
+            promised: (now % 3_600 + length) * share / whole_share,
+            delivered: hourly[at],
+          },
+        },
+      }
+    })
+
+    slots = with_all_files(length, candidates)
+    for at, each in start {
+      played = passes * seconds_of(slots, each.item.file else "")
+      totals[at] += played
+      hourly[at] += played
+    }
+  }
+
+  totals.map(seconds => (seconds + 180) / 360)
+}
+
+test "shares that aren't whole plays of a loop are met over many loops" {
+  campaigns = [ad("a", "cola", 30, 1, 0), ad("b", "cola", 20, 17, 0), ad("c", "shoes", 7, 40, 0)]
+  expect long_run(60, campaigns) == [1, 17, 40]
+  expect long_run(60, campaigns, passes: 5) == [1, 17, 40]
+}
+
+test "a long clip isn't starved by short ones on an overbooked screen" {
+  campaigns = [ad("a", "cola", 50, 50, 0), ad("b", "tea", 5, 100, 0), ad("c", "shoes", 5, 50, 0)]
+  expect long_run(60, campaigns) == [25, 50, 25]
+}
+
+test "when there are more campaigns than plays in an hour, they all get their turns" {
+  campaigns = List.filled_by(20, at => ad("{at}", "{at}", 600, 100, 0))
+  expect long_run(600, campaigns) == List.filled(20, 5)
+}
