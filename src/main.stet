@@ -10,6 +10,7 @@ import server/http
 import server/members
 import server/saved_state
 import ./accounts
+import ./plays
 import ./downloads
 import ./notices
 import ./campaigns
@@ -28,6 +29,7 @@ fn add_routes(edit router: http.Router<Text>) {
   campaigns.add_routes(edit router)
   notices.add_routes(edit router)
   downloads.add_routes(edit router)
+  plays.add_routes(edit router)
   router.health("/healthz", () => true)
 }
 

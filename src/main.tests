@@ -4,16 +4,17 @@ import server/request_search
 import server/scenarios
 import ./scenes {
   add_advertiser, add_screen, add_store, Booking, confirm_files, log_in, manager, marketer,
-  notice_body, with_server,
+  notice_body, play, report_plays, with_server,
 }
 
 fn set_up_chain(name: Str) -> Customer {
   store = add_store("Europe/London")
   (mia, max) = (marketer("{name}-marketer"), manager("{name}-manager", store))
   (_, screen) = add_screen(store, 60)
-  _ = Booking { advertiser: add_advertiser(mia, "cola") }.book(mia)
+  campaign = Booking { advertiser: add_advertiser(mia, "cola") }.book(mia)
   _ = max.post("/stores/{store}/notices", notice_body("Hello from {name}"))
   confirm_files(screen, ["a"])
+  _ = report_plays(screen, [play(campaign, "09:00:30", 15)])
   Customer { people: [log_in("admin"), mia, max, screen] }
 }
 

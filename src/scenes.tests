@@ -94,3 +94,12 @@ pub fn confirm_files(screen: TestClient, clips: [Str]) {
   hashes = clips.map(clip => "'{hash(clip)}'").join(",")
   expect screen.put("/screen/files", object("'downloaded':[{hashes}]")).status() == 204
 }
+
+// A play on the first day of the scene, at a time in UTC.
+pub fn play(campaign: Str, at: Str, seconds: Int) -> Text {
+  object("'campaign':'{campaign}','started_at':'2027-03-01T{at}Z','seconds':{seconds}")
+}
+
+pub fn report_plays(screen: TestClient, plays: [Text]) -> Reply {
+  screen.post("/screen/plays", object("'plays':[{plays.join(",")}]"))
+}

@@ -6,6 +6,7 @@ import tzdata
 import zone { Zone }
 import server/saved_state { Tx }
 import server/store
+import ./ledger { Tally }
 import ./media { File, Sha256 }
 import ./schedule { Schedule }
 import ./timeline { Gap, Seconds }
@@ -96,6 +97,9 @@ pub type State {
   pub campaigns: store.Table<Text, Campaign, store.InMemory, CampaignIndexes> = store.Table(),
   pub notices: store.Table<(Text, Text), Notice> = store.Table(),  // by store and id
   pub downloads: store.Table<Text, Set<Sha256>> = store.Table(),   // what each screen has confirmed
+  pub tallies: store.Table<(Text, Text), Tally> = store.Table(),   // by campaign and screen
+  // the end of each screen's last counted play
+  pub reported_until: store.Table<Text, Int> = store.Table(),
 }
 
 pub State is store.Tables
@@ -127,6 +131,13 @@ pub fn State.zone_of(self, store_id: Str) -> Zone {
 // Returns the files that a screen has confirmed downloading.
 pub fn State.files_on(self, screen_id: Str) -> Set<Sha256> { @downloads.get(screen_id) else Set() }
 
+pub fn State.tally(self, campaign_id: Str, screen_id: Str) -> Tally {
+  @tallies.get((campaign_id, screen_id)) else Tally {}
+}
+
+// Returns the instant up to which a screen's time has been accounted for.
+pub fn State.reports_reach(self, screen_id: Str) -> Int { @reported_until.get(screen_id) else 0 }
+
 pub const database = saved_state.Database<State>.new()
 
 pub State is saved_state.Stored {
@@ -134,7 +145,17 @@ pub State is saved_state.Stored {
 
   fn rules(before: State, after: State, edit tx: Tx) {
     // A new table won't compile until it's listed here.
-    State { stores, people, screens, advertisers, campaigns, notices, downloads } = after
+    State {
+      stores,
+      people,
+      screens,
+      advertisers,
+      campaigns,
+      notices,
+      downloads,
+      tallies,
+      reported_until,
+    } = after
 
     is_admin = tx.role >= admin_role
     by_admin = stores.all_changes(before.stores, (_, _, _) => is_admin)
@@ -182,6 +203,18 @@ pub State is saved_state.Stored {
 
     own_screen = before.screens.find(it => it.caller_id, tx.user_id)?.0
     by_screen = downloads.all_changes(before.downloads, (id, _, _) => own_screen == id)
+      and reported_until.all_changes(before.reported_until, (id, _, _) => own_screen == id)
+      and tallies.all_changes(before.tallies, ((_, id), _, _) => own_screen == id)
     tx.guard_rule("a screen speaks only for itself", by_screen)
+
+    only_grows = tallies.all_changes(before.tallies, (_, was, now) => {
+      (now?.delivered else 0) >= (was?.delivered else 0)
+    })
+
+    tx.guard_rule("delivered seconds are never taken back", only_grows)
+
+    fits_in_new_time = tallies.total_change(before.tallies, tally => tally.delivered)
+      <= reported_until.total_change(before.reported_until, instant => instant)
+    tx.guard_rule("seconds are delivered only in time that wasn't yet reported", fits_in_new_time)
   }
 }

@@ -18,6 +18,11 @@ fn sample_schedule() -> Schedule {
   Schedule { first_day: Date.from_day_number(0), last_day: Date.from_day_number(9) }
 }
 
+fn deliver(edit state: State, screen_id: Str, total: Size, until: Int) {
+  state.tallies.put(("spring", screen_id), Tally { delivered: total })
+  state.reported_until.put(screen_id, until)
+}
+
 fn sample_state() -> State {
   var state = State {}
   state.stores.put("soho", Store { name: "Soho", time_zone: "Europe/London" })
@@ -25,6 +30,7 @@ fn sample_state() -> State {
   state.people.put("max", Rights { is_marketer: false, manages: ["soho"] })
   state.advertisers.put("fizz", Advertiser { name: "Fizz", categories: ["cola"] })
   state.campaigns.put("spring", sample_campaign())
+  deliver(edit state, "window", total: 30, until: 100)
   state.screens.put("window", Screen {
     store: "soho",
     name: "Window",
@@ -109,4 +115,13 @@ test "only a screen itself confirms its files" {
   expect is_allowed("key:window", state => state.downloads.put("window", files))
   expect not is_allowed("key:window", state => state.downloads.put("door", files))
   expect not is_allowed("admin", state => state.downloads.put("window", files))
+}
+
+test "a screen adds to its own tallies, and by no more than the time that it newly reports" {
+  expect is_allowed("key:window", state => deliver(edit state, "window", total: 45, until: 115))
+  expect not is_allowed("key:window", state => deliver(edit state, "window", total: 45, until: 114))
+  expect not is_allowed("key:window", state => deliver(edit state, "window", total: 30, until: 99))
+  expect not is_allowed("key:window", state => deliver(edit state, "window", total: 29, until: 115))
+  expect not is_allowed("key:window", state => deliver(edit state, "door", total: 15, until: 115))
+  expect not is_allowed("admin", state => deliver(edit state, "window", total: 45, until: 115))
 }
