@@ -2,7 +2,7 @@ import ./timeline { Brand, Item }
 
 fn ad(name: Str, category: Str, seconds: timeline.Seconds, min_gap: Gap = 0) -> Item {
   brand = Brand { id: name, categories: [category] }
-  Item { source: :campaign(name), seconds, until: 0, brand, min_gap }
+  Item { source: :campaign(name), seconds, brand, min_gap }
 }
 
 // Adds these plays in turn, and shows the loop as "a 5 b", where a number is filler.

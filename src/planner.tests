@@ -11,7 +11,7 @@ fn ad(
   brand = Brand { id: name, categories: [category] }
   due = length * percent / 100
   Candidate {
-    item: Item { source: :campaign(name), seconds, until: 0, file: name, brand },
+    item: Item { source: :campaign(name), seconds, file: name, brand },
     demand: Demand {
       share: percent * 100,
       total: Progress { promised: 10_000 + behind + due, delivered: 10_000 },
@@ -21,7 +21,7 @@ fn ad(
 }
 
 fn notice(name: Str, seconds: Seconds) -> Candidate {
-  Candidate { item: Item { source: :notice(name, "Hello"), seconds, until: 0 } }
+  Candidate { item: Item { source: :notice(name, "Hello"), seconds } }
 }
 
 fn name_of(slot: Slot) -> Text {

@@ -19,15 +19,15 @@ pub fn are_rivals(a: Brand, b: Brand) -> Bool {
 pub type Source = campaign(id: Text) | notice(id: Text, text: Text)
 
 // Something that could play. `file` is a hash, `min_gap` is the least time between its plays, and
-// `wait` is how far into the loop it may first start. It may play until the instant `until`.
+// `wait` and `lasts` are the seconds into the loop at which it may first start and has to be over.
 pub data Item {
   source: Source,
   seconds: Seconds,
-  until: Int,
   file: Text? = none,
   brand: Brand? = none,
   min_gap: Gap = 0,
   wait: Gap = 0,
+  lasts: Int = Int.max_value(),
 }
 
 pub fn clash(a: Brand?, b: Brand?) -> Bool {
@@ -85,7 +85,7 @@ spec fn is_in_sequence(stage: Stage, cues: [Cue]) -> Bool {
     cue.item < stage.items.size
       and cue.start >= stage.items[cue.item].wait
       and cue.end == cue.start + stage.items[cue.item].seconds
-      and cue.end <= stage.length
+      and cue.end <= min(stage.length, stage.items[cue.item].lasts)
   }
     and every k in 1..cues.size {
       cues[k].start >= cues[k - 1].end + needed_break(stage, cues[k - 1], cues[k])
@@ -119,13 +119,13 @@ pub fn Stage.fit(self, order: [Size], pause: Gap = 0) -> List<Cue>? {
   // Each item has to start no sooner than its gap after its last play, and to end no later than its
   // gap before its first play comes round again.
   var not_before = @items.map(item => Int(item.wait))
-  var not_after = List.filled(@items.size, Int(@length))
+  var not_after = @items.map(item => min(item.lasts, @length))
   var cues = List<Cue>()
   for index in order {
     invariant is_in_sequence(self, cues) and keeps_gaps(self, cues)
     invariant not_before.size == @items.size and not_after.size == @items.size
     invariant every i in 0..@items.size {
-      not_before[i] >= @items[i].wait and not_after[i] <= @length
+      not_before[i] >= @items[i].wait and not_after[i] <= min(@items[i].lasts, @length)
     }
 
     invariant every cue in cues {

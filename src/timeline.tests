@@ -1,10 +1,5 @@
 fn ad(name: Str, category: Str, seconds: Seconds) -> Item {
-  Item {
-    source: :campaign(name),
-    seconds,
-    until: 0,
-    brand: Brand { id: name, categories: [category] },
-  }
+  Item { source: :campaign(name), seconds, brand: Brand { id: name, categories: [category] } }
 }
 
 // Shows a loop as "coke15 5 pepsi15", where a bare number is filler.
@@ -44,4 +39,10 @@ test "a clip keeps its gap inside the loop, around the wrap and from the loop be
   expect shown(Stage([spaced], 59, []), [0, 0]) == "doesn't fit"
   expect shown(Stage([spaced], 29, []), [0]) == "doesn't fit"
   expect shown(Stage([Item { ..spaced, wait: 7 }], 60, []), [0, 0]) == "7 coke10 20 coke10 13"
+}
+
+test "a clip is over by the time that its hours end" {
+  closing = Stage([Item { ..ad("coke", "cola", 10), lasts: 25 }], 60, [])
+  expect shown(closing, [0, 0]) == "coke10 coke10 40"
+  expect shown(closing, [0, 0, 0]) == "doesn't fit"
 }
