@@ -20,7 +20,7 @@ pub fn add_routes(edit router: http.Router<Text>) {
 data NeededFile is Json { url: Address, sha256: Sha256, needed_on: Date }
 
 // `unneeded` has the files that the screen holds and may delete.
-data Downloads is Json { fetch: List<NeededFile>, unneeded: List<Sha256> }
+data Downloads is Json { fetch: List<NeededFile>, unneeded: List<Text> }
 
 // Returns each file that a store's screens may play in the days ahead, soonest first.
 fn needed_files(state: State, store_id: Str, now: Moment) -> List<NeededFile> {
@@ -54,7 +54,7 @@ fn list(caller: SignedIn<Text>, request: Request) -> Downloads {
     (id, screen) = access.own_screen(state, caller)
     held = state.files_on(id)
     needed = needed_files(state, screen.store, now)
-    hashes = Set.of(needed.map(file => file.sha256))
+    hashes = Set<Text>.of(needed.map(file => file.sha256))
     Downloads {
       fetch: needed.filter(file => not held.has(file.sha256)),
       unneeded: held.filter(hash => not hashes.has(hash)).keys(),
@@ -68,7 +68,7 @@ data Holdings is Json { downloaded: List<Sha256> }
 fn confirm(caller: SignedIn<Text>, request: Request, holdings: Holdings) -> Response {
   database.write(request, caller, (state, _) => {
     (id, _) = access.own_screen(state, caller)
-    state.downloads.put(id, Set.of(holdings.downloaded))
+    state.downloads.put(id, Set<Text>.of(holdings.downloaded))
     http.empty(204)
   })
 }

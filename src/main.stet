@@ -10,6 +10,7 @@ import server/http
 import server/members
 import server/saved_state
 import ./accounts
+import ./loops
 import ./plays
 import ./downloads
 import ./notices
@@ -30,6 +31,7 @@ fn add_routes(edit router: http.Router<Text>) {
   notices.add_routes(edit router)
   downloads.add_routes(edit router)
   plays.add_routes(edit router)
+  loops.add_routes(edit router)
   router.health("/healthz", () => true)
 }
 

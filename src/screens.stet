@@ -48,12 +48,15 @@ fn issue_key(edit tx: Tx, admin: Staff<Text>, screen_id: Str, token: NewToken) -
   "key:{key.id}"
 }
 
-fn in_service(state: State, id: Str) -> Screen {
-  screen = error.found(state.screens.get(id))
+pub fn require_in_service(screen: Screen) {
   if screen.retired_at is not none {
     fail error.conflict("the screen is retired", code: "retired")
   }
+}
 
+fn in_service(state: State, id: Str) -> Screen {
+  screen = error.found(state.screens.get(id))
+  require_in_service(screen)
   screen
 }
 

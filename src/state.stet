@@ -7,7 +7,7 @@ import zone { Zone }
 import server/saved_state { Tx }
 import server/store
 import ./ledger { Tally }
-import ./media { File, Sha256 }
+import ./media { File }
 import ./schedule { Schedule }
 import ./timeline { Gap, Seconds }
 
@@ -48,6 +48,13 @@ pub type Category = Text
 
 pub type Categories = List<Category> where it.size <= 20
 pub data Advertiser { name: Name, categories: Categories }
+pub data AdvertiserIndexes { category: store.Index<Text> }
+
+pub AdvertiserIndexes is store.Indexes<Text, Advertiser> {
+  fn add_keys(edit self, _id: Text, advertiser: Advertiser) {
+    for category in advertiser.categories { @category.add(category) }
+  }
+}
 
 pub type Percent = Decimal(2)
 pub type Share = Percent where 0 < it <= 100
@@ -93,10 +100,10 @@ pub type State {
   pub stores: store.Table<Text, Store> = store.Table(),
   pub people: store.Table<Text, Rights> = store.Table(),  // by member id
   pub screens: store.Table<Text, Screen, store.InMemory, ScreenIndexes> = store.Table(),
-  pub advertisers: store.Table<Text, Advertiser> = store.Table(),
+  pub advertisers: store.Table<Text, Advertiser, store.InMemory, AdvertiserIndexes> = store.Table(),
   pub campaigns: store.Table<Text, Campaign, store.InMemory, CampaignIndexes> = store.Table(),
   pub notices: store.Table<(Text, Text), Notice> = store.Table(),  // by store and id
-  pub downloads: store.Table<Text, Set<Sha256>> = store.Table(),   // what each screen has confirmed
+  pub downloads: store.Table<Text, Set<Text>> = store.Table(),     // what each screen has confirmed
   pub tallies: store.Table<(Text, Text), Tally> = store.Table(),   // by campaign and screen
   // the end of each screen's last counted play
   pub reported_until: store.Table<Text, Int> = store.Table(),
@@ -129,7 +136,7 @@ pub fn State.zone_of(self, store_id: Str) -> Zone {
 }
 
 // Returns the files that a screen has confirmed downloading.
-pub fn State.files_on(self, screen_id: Str) -> Set<Sha256> { @downloads.get(screen_id) else Set() }
+pub fn State.files_on(self, screen_id: Str) -> Set<Text> { @downloads.get(screen_id) else Set() }
 
 pub fn State.tally(self, campaign_id: Str, screen_id: Str) -> Tally {
   @tallies.get((campaign_id, screen_id)) else Tally {}

@@ -111,7 +111,7 @@ test "only a store's managers change its notices" {
 }
 
 test "only a screen itself confirms its files" {
-  files = Set<Sha256>.of(["a".repeat(64)])
+  files = Set<Text>.of(["a".repeat(64)])
   expect is_allowed("key:window", state => state.downloads.put("window", files))
   expect not is_allowed("key:window", state => state.downloads.put("door", files))
   expect not is_allowed("admin", state => state.downloads.put("window", files))
