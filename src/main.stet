@@ -10,6 +10,7 @@ import server/http
 import server/members
 import server/saved_state
 import ./accounts
+import ./reports
 import ./loops
 import ./plays
 import ./downloads
@@ -32,6 +33,7 @@ fn add_routes(edit router: http.Router<Text>) {
   downloads.add_routes(edit router)
   plays.add_routes(edit router)
   loops.add_routes(edit router)
+  reports.add_routes(edit router)
   router.health("/healthz", () => true)
 }
 

@@ -1,0 +1,148 @@
+import tasks
+import time
+import server/scenarios { day, hour, kill, start, TestClient, wait }
+import ./scenes {
+  add_advertiser, add_screen, add_store, Booking, confirm_files, log_in, manager, object, play,
+  report_plays, with_server,
+}
+
+// Returns the promised, delivered and missing seconds.
+fn totals(by: TestClient, id: Str) -> (Int, Int, Int) {
+  report = by.get("/campaigns/{id}/report")
+  (
+    report.int_at("promised_seconds"),
+    report.int_at("delivered_seconds"),
+    report.int_at("shortfall_seconds"),
+  )
+}
+
+fn wait_until(time_of_day: Str) {
+  wait((time.parse("2027-03-01T{time_of_day}Z") else panic("that's a time")) - Clock.now())
+}
+
+test "a report adds up its screens, and one's extra plays don't hide another's shortfall"
+    with scenarios {
+  with_server(() => {
+    (admin, store) = (log_in("admin"), add_store("UTC"))
+    ((_, busy), _) = (add_screen(store, 60), add_screen(store, 60))
+    _ = add_screen(add_store("UTC"), 60)
+    advertiser = add_advertiser(admin, "cola")
+    id = Booking { advertiser, store, share: "12.5", from: "10:00", until: "10:04" }.book(admin)
+    expect totals(admin, id) == (0, 0, 0)
+
+    wait(2 * hour)
+    _ = report_plays(busy, ["10:00:00", "10:01:00", "10:02:00"].map(at => play(id, at, 15)))
+    expect totals(admin, id) == (60, 45, 30)
+    expect admin.get("/campaigns/{id}/report").int_at("screens.size") == 2
+    expect manager("max", store).get("/campaigns/{id}/report").status() == 403
+  })
+}
+
+test "a promise runs only while both the campaign and the screen are in service" with scenarios {
+  with_server(() => {
+    (admin, store) = (log_in("admin"), add_store("UTC"))
+    (first, _) = add_screen(store, 60)
+    id = Booking { advertiser: add_advertiser(admin, "cola"), from: "10:00", until: "11:00" }.book(
+      admin
+    )
+    wait(day)
+    _ = add_screen(store, 60)
+    expect totals(admin, id).0 == 900
+
+    _ = admin.post("/screens/{first}/retire", "")
+    wait(day)
+    expect totals(admin, id).0 == 1_800
+
+    _ = admin.post("/campaigns/{id}/stop", "")
+    wait(day)
+    expect totals(admin, id).0 == 1_800
+  })
+}
+
+test "a report says why a screen can't play the clip" with scenarios {
+  with_server(() => {
+    admin = log_in("admin")
+    (_, screen) = add_screen(add_store("UTC"), 60)
+    booking = Booking { advertiser: add_advertiser(admin, "cola"), share: "5", gap: 45 }
+    (fits, too_long) = (booking.book(admin), Booking { ..booking, gap: 46 }.book(admin))
+    expect admin.get("/campaigns/{fits}/report").text_at("screens.0.obstacle") == "not_downloaded"
+
+    confirm_files(screen, ["a"])
+    expect not admin.get("/campaigns/{fits}/report").contains("obstacle")
+    expect admin.get("/campaigns/{too_long}/report").text_at("screens.0.obstacle")
+      == "loop_too_short"
+  })
+}
+
+// Acts as a screen with a loop of two minutes: polls, plays a pass and reports it, over and over.
+// Fails if two different campaigns follow each other, so the scene's campaigns have to be rivals.
+fn run_screen(screen: TestClient, passes: Int) {
+  var after: Text = "none", now = Clock.now().round_down(1s)
+  for _ in 0..passes {
+    reply = screen.get("/screen/loop?after={after}")
+    var plays = List<Text>()
+    for at in 0..reply.int_at("slots.size") {
+      seconds = reply.int_at("slots.{at}.seconds")
+      id: Text = if reply.text_at("slots.{at}.kind") == "campaign" {
+        reply.text_at("slots.{at}.id")
+      } else {
+        "none"
+      }
+
+      expect id == after or id == "none" or after == "none"
+      if id != "none" {
+        plays.push(object("'campaign':'{id}','started_at':'{now}','seconds':{seconds}"))
+      }
+
+      after = id
+      now += 1s * seconds
+    }
+
+    wait(now - Clock.now())
+    expect report_plays(screen, plays).status() == 200
+  }
+}
+
+test "later loops make up for an outage, and then go back to the usual share" with scenarios {
+  with_server(() => {
+    admin = log_in("admin")
+    (_, screen) = add_screen(add_store("UTC"), 120)
+    coke =
+      Booking { advertiser: add_advertiser(admin, "cola"), clip: "a", from: "10:00" }.book(admin)
+    pepsi = Booking {
+      advertiser: add_advertiser(admin, "cola"),
+      clip: "b",
+      share: "12.5",
+      from: "10:00",
+    }.book(admin)
+
+    confirm_files(screen, ["a", "b"])
+    wait_until("10:20:00")
+    expect totals(admin, coke) == (300, 0, 300) and totals(admin, pepsi) == (150, 0, 150)
+
+    run_screen(screen, 10)
+    expect totals(admin, coke) == (600, 600, 0) and totals(admin, pepsi) == (300, 300, 0)
+    run_screen(screen, 10)
+    expect totals(admin, coke) == (900, 900, 0) and totals(admin, pepsi) == (450, 450, 0)
+  })
+}
+
+// This runs many times, with a crash, a power loss or a bad disk at each write in turn.
+test "whatever fails, an acknowledged play is kept and a retry doesn't count it twice"
+    with scenarios {
+  with_server(() => {
+    (admin, store) = (log_in("admin"), add_store("UTC"))
+    screens = List.filled_by(3, _ => add_screen(store, 60).1)
+    id = Booking { advertiser: add_advertiser(admin, "cola") }.book(admin)
+    wait(2 * hour)
+
+    plays = [play(id, "10:00:00", 15), play(id, "10:01:00", 15)]
+    replies = simulate(() => tasks.map_index(3, at => report_plays(screens[at], plays)))
+    expect totals(admin, id).1 >= 30 * replies.count(reply => reply.end is :status(200))
+
+    for screen in screens { expect report_plays(screen, plays).status() == 200 }
+    kill()
+    start([])
+    expect totals(admin, id).1 == 90
+  })
+}
