@@ -23,3 +23,39 @@ fn set_up_chain(name: Str) -> Customer {
 test "no sequence of requests breaks a rule" (seed: request_search.Seed) with scenarios {
   request_search.run(with_server, seed, set_up_chain, except: ["POST /password"])
 }
+
+// Here a "customer" is one store, with its manager and its screen.
+fn set_up_store(name: Str) -> Customer {
+  (admin, store) = (log_in("admin"), add_store("Europe/London"))
+  (mia, max) = (marketer("{name}-marketer"), manager("{name}-manager", store))
+  (_, screen) = add_screen(store, 60)
+
+  // Rivalries are the whole chain's, so a shared category would rightly change both stores' loops.
+  campaign = Booking { advertiser: add_advertiser(mia, name), store }.book(mia)
+  _ = max.post("/stores/{store}/notices", notice_body("Hello from {name}", "b"))
+  confirm_files(screen, ["a"])
+  _ = report_plays(screen, [play(campaign, "09:00:30", 15)])
+  Customer {
+    people: [max, screen],
+    staff: [admin, mia],
+    staff_only: [
+      "/people/*",
+      "/advertisers/*",
+      "/campaigns/*",
+      "POST /stores",
+      "POST /stores/:id/screens",
+      "POST /screens/*",
+    ],
+    refused: [
+      (screen, "/* except /screen/* /login /healthz"),
+      (max, "/screen/*"),
+      (mia, "POST PUT DELETE /people/* /stores/* /screens/* /screen/*"),
+    ],
+  }
+}
+
+// This fails if one store's manager or screen can see or change what's another's.
+test "each route keeps stores apart, and refuses the wrong kind of caller" with scenarios {
+  set_time_limit(5m)
+  access_test.run(with_server, set_up_store, [:untested("POST /password")])
+}
