@@ -126,8 +126,10 @@ pub fn State.unfinished_campaigns(self, now: Moment) -> List<Text> {
 
 // Returns the unfinished campaigns that are booked for a store, with their ids.
 pub fn State.campaigns_in(self, store_id: Str, now: Moment) -> List<(Text, Campaign)> {
-  @campaigns.get_all(@unfinished_campaigns(now))
-    .filter(((_, campaign)) => campaign.terms.covers(store_id))
+  // A campaign can list thousands of stores, so only those that are wanted are copied.
+  @campaigns.get_all(@unfinished_campaigns(now).filter(id => {
+    @campaigns.read(id, campaign => campaign.terms.covers(store_id)) == true
+  }))
 }
 
 pub fn State.zone_of(self, store_id: Str) -> Zone {

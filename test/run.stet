@@ -1,17 +1,132 @@
-// A check of the built server, for what a simulation can't show: real sockets and files, and speed.
-// It runs in an empty folder, with the program's path in PROGRAM and its address in URL.
+// Runs the built server at its limits: the longest loop, and the most campaigns, categories,
+// notices and plays, with clips of one second. Then it kills the server, and checks that nothing
+// was lost. It runs in an empty folder, with the program's path in PROGRAM and its address in URL.
 import exec
+import json
 import settings
+import time
+import web
+
+const password = "a long password"
+const loop_seconds = 3_600
+const campaign_count = 1_000
 
 // Starts the server, and waits until it says that it's ready.
 fn start() -> exec.Child {
   program = settings.program("PROGRAM") else panic("PROGRAM isn't set")
-  options = exec.Start { output: :pipe, error: :inherit, overrides: exec.any_environment() }
+  options = exec.Start {
+    output: :pipe,
+    error: :inherit,
+    overrides: exec.any_environment(),
+    settings: [
+      exec.EnvVar { name: "ADMIN_NAME", value: "admin" },
+      exec.EnvVar { name: "ADMIN_PASSWORD", value: password },
+    ],
+  }
+
   :started(server) = exec.start(program, options) else panic("the server didn't start")
   if Exec.stream(server, :output)?.next() is none { panic("the server didn't start") }
   server
 }
 
+// Lets JSON be written with single quotes, in a string that has interpolations.
+fn object(members: Str) -> Text { "\{{members}}".replace("'", `"`) }
+
+fn with_body(method: Str, body: Str) -> web.Request {
+  web.Request { method, body: :bytes("application/json", body) }
+}
+
+fn post(api: web.Client, path: Url, members: Str) -> json.Doc {
+  json.parse(api.request(path, with_body("POST", object(members))).body)
+}
+
+fn hash(number: Int) -> Text { number.zero_pad(64) }
+
+// Each advertiser is a rival of every seventh other, by the last of its 20 categories.
+fn new_terms(admin: web.Client, number: Int, schedule: Str) -> Text {
+  categories = List.filled_by(19, at => "'own-{number}-{at}'") + ["'shared-{number % 7}'"]
+  advertiser =
+    post(admin, "/advertisers", "'name':'A','categories':[{categories.join(",")}]").at("id").text()
+  file = object("'url':'https://media.example/{number}','sha256':'{hash(number)}'")
+  terms = "'name':'C','advertiser':'{advertiser}','file':{file},'seconds':1,'share_percent':100"
+  "{terms},'schedule':{schedule}"
+}
+
+// `campaigns` has the ids in the order of their numbers. The last one's file isn't confirmed.
+fn check_loop(screen: web.Client, campaigns: [Text]) {
+  reply = json.parse(screen.get("/screen/loop").body)
+  var numbers = List<Size?>(), seconds = 0
+  for slot in reply.at("slots").items() {
+    seconds += slot.at("seconds").int()
+    numbers.push(
+      if slot.at("kind").text() == "campaign" { campaigns.find(slot.at("id").text()) } else { none }
+    )
+  }
+
+  if seconds != loop_seconds { panic("the loop has the wrong length") }
+  if numbers.count(number => number is not none) < 3_300 { panic("the loop is nowhere near full") }
+  for at, number in numbers {
+    one = number else continue
+    if one == campaign_count - 1 { panic("a file isn't confirmed") }
+    other = numbers[(at + 1) % numbers.size] else continue
+    if one != other and one % 7 == other % 7 { panic("rivals play back to back") }
+  }
+}
+
 fn main() {
-  if exec.stop(start(), :term, 10s) is not :exited(0) { panic("the server didn't stop cleanly") }
+  url = settings.url("URL") else panic("URL isn't set")
+  var admin = web.Client { site: web.site(url) }, screen = web.Client { site: web.site(url) }
+  var server = start()
+  token = post(admin, "/login", "'name':'admin','password':'{password}'").at("token").text()
+  admin.auth = web.bearer_from_secret(copy token, url)
+
+  store = post(admin, "/stores", "'name':'Soho','time_zone':'Europe/London'").at("id").text()
+  key = post(admin, "/stores/{store}/screens", "'name':'W','loop_seconds':{loop_seconds}")
+    .at("key")
+    .text()
+  screen.auth = web.bearer_from_secret(copy key, url)
+
+  schedule = object("'first_day':'2020-01-01','last_day':'9999-12-31'")
+  campaigns = List.filled_by(campaign_count, number => {
+    post(admin, "/campaigns", new_terms(admin, number, schedule)).at("id").text()
+  })
+
+  one_more = object(new_terms(admin, campaign_count, schedule))
+  if admin.send("/campaigns", with_body("POST", one_more)).status() != some(409) {
+    panic("there's no limit on campaigns")
+  }
+
+  if json.parse(screen.get("/screen/files").body).at("fetch").items().count() != campaign_count {
+    panic("the list of files is wrong")
+  }
+
+  for _ in 0..200 {
+    _ = post(
+      admin,
+      "/stores/{store}/notices",
+      "'text':'{"n".repeat(1_000)}','seconds':1,'schedule':{schedule}",
+    )
+  }
+
+  hashes = List.filled_by(15_000, number => "'{hash(number)}'")
+  held = hashes[..campaign_count - 1] + hashes[campaign_count..]
+  _ = screen.request("/screen/files", with_body("PUT", object("'downloaded':[{held.join(",")}]")))
+  check_loop(screen, campaigns)
+
+  // The campaign has only just been booked, so these 1,000 plays cover the same ten seconds.
+  now = Clock.now()
+  plays = List.filled_by(1_000, at => {
+    object(
+      "'campaign':'{campaigns[0]}','started_at':'{time.format(now + 1s * (at % 10))}','seconds':1"
+    )
+  })
+
+  _ = post(screen, "/screen/plays", "'plays':[{plays.join(",")}]")
+
+  _ = exec.stop(server, :kill, 0s)
+  server = start()
+  report = json.parse(admin.get("/campaigns/{campaigns[0]}/report").body)
+  if report.at("delivered_seconds").int() != 10 { panic("the plays are lost, or counted twice") }
+  check_loop(screen, campaigns)
+  if exec.stop(server, :term, 10s) is not :exited(0) { panic("the server didn't stop cleanly") }
 }
