@@ -5,7 +5,7 @@ import ./ledger
 import ./planner { Candidate, Demand, Progress }
 import ./schedule { day_seconds, Schedule }
 import ./state { Campaign, Screen, State }
-import ./timeline { Brand, Gap, Item, Slot }
+import ./timeline { Brand, Gap, Item, keeps_rivals_apart, Slot }
 
 // What the screen shows just before the new loop.
 pub type Preceding = unknown | no_campaign | campaign(Text)
@@ -113,6 +113,20 @@ fn Poll.follows(self, state: State, candidates: [Candidate]) -> List<Brand> {
   }
 }
 
+// A campaign's item has its saved file and length, and its advertiser's saved categories.
+spec fn is_as_booked(state: State, item: Item) -> Bool {
+  if item.source is :campaign(id) {
+    state.campaigns.row(id) is some(campaign)
+      and item.file is some(hash)
+      and hash == campaign.terms.file.sha256
+      and item.seconds == campaign.terms.seconds
+      and state.advertisers.row(campaign.terms.advertiser) is some(advertiser)
+      and item.brand is some(brand)
+      and brand.id == campaign.terms.advertiser
+      and brand.categories == advertiser.categories.map(category => category)
+  }
+}
+
 pub fn next_loop(
   state: State,
   screen_id: Str,
@@ -126,6 +140,12 @@ pub fn next_loop(
       state.downloads.row(screen_id) is some(confirmed) and confirmed.has(hash)
     }
   }
+
+  claim every slot in result {
+    if slot.item is some(item) { is_as_booked(state, item) }
+  }
+
+  claim keeps_rivals_apart(result, [])
 
   poll = Poll {
     screen_id,

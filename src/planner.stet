@@ -114,6 +114,11 @@ pub fn compose(
   }
 
   claim keeps_rivals_apart(result, follows)
+  claim every slot in result {
+    if slot.item is some(item) {
+      any each in candidates { each.item == item }
+    }
+  }
 
   playable = candidates.filter(each => each.item.file.map(hash => downloaded.has(hash)) else true)
   stage = Stage(playable.map(each => each.item), length, follows)
