@@ -28,3 +28,42 @@ SPEC.md is a brief, so each of these is a guess that the owner should confirm.
 6. A campaign that falls short is made up in later loops, as far as they have room.
 7. Only marketers change campaigns, only a store's own managers change its notices, and a screen
    speaks only for itself. An admin may do what any person may.
+
+## Other rules
+Loops
+- A loop is filled in this order: notices up to a quarter of it, campaigns' shares, make-up plays,
+  the remaining notices, and filler. A notice plays once in a loop, and they take turns at random
+  when they don't all fit.
+- Clips are never cut, so a share is rounded up to whole plays in a loop, and a campaign that's
+  ahead of its promise sits loops out. A very small share doesn't play in every loop.
+- A shortfall is made up on the same screen, in whole plays, at up to twice the usual plays, and
+  only within the campaign's dates and hours. What's still missing then stays in the report.
+- When not everything fits, the campaign that has had least of this hour's promise goes first.
+- The search for an order is greedy, so a nearly full loop with rivals or gaps can leave out a play
+  that some other order would fit.
+- Filler that parts two rivals in a loop is at least 2 seconds. Any other clip or notice parts them too.
+- `min_gap_seconds` runs from the end of a campaign's play to the start of its next. From one loop
+  to the next it goes by the plays that the screen has reported, and by `after`.
+- A clip doesn't play on a screen whose loop is shorter than the clip and its gap together.
+- A slot's `until` is at most a day ahead. So a screen that's cut off can show a stopped campaign,
+  or newly made rivals together, for that long, and then shows only filler.
+
+Campaigns and reports
+- A campaign can't be edited: stop it and book another. It's refused if its gap leaves no room for
+  its share, or if its last day is before yesterday in UTC.
+- A promise starts when the campaign is booked or the screen is added, whichever is later, and ends
+  when either is stopped or retired. It's rounded down to whole seconds on each screen.
+- Only the seconds of a play that fall inside the campaign's booked time count. A play that ends
+  more than 60 seconds in the future, or is longer than its clip, doesn't count.
+- Time before the end of a screen's last counted play never counts, so a report that arrives after
+  a later one is `already_reported`. Plays of notices aren't reported.
+- A report's shortfall is the sum of its screens' own, so one's extra plays don't offset another's.
+- Stores, advertisers, campaigns and retired screens are kept for good. A store's time zone and a
+  screen's loop length can't be changed.
+
+Limits
+- A loop, a clip or a notice is 1 to 3,600 whole seconds, and a gap is up to 3,600. A share is 0.01% to 100%.
+- There can be 1,000 campaigns that are running or waiting, 200 notices in a store (counting those
+  that have expired), 20 categories for an advertiser and 24 windows in a day.
+- A report has up to 1,000 plays. A screen's request can be 1 MiB, which is about 15,000 hashes.
+  Any other can be 64 KiB, which is about 1,900 stores named in a campaign.
