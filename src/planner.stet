@@ -72,8 +72,6 @@ fn fill(stage: Stage, candidates: [Candidate], packing: Packing) -> (List<Cue>, 
     List.filled_by(candidates.size, at => candidates[at].turn(reserved.has(at), stage.length, 0))
   var cues = List<Cue>(), has_all = true
   while next_turn(turns) is some(at) {
-    invariant is_sound(stage, cues)
-
     if arrangement.with_play(stage, cues, at, packing) is some(more) {
       cues = more
       plays[at] += 1

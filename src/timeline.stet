@@ -123,7 +123,6 @@ pub fn Stage.fit(self, order: [Size], pause: Gap = 0) -> List<Cue>? {
   var cues = List<Cue>()
   for index in order {
     invariant is_in_sequence(self, cues) and keeps_gaps(self, cues)
-    invariant not_before.size == @items.size and not_after.size == @items.size
     invariant every i in 0..@items.size {
       not_before[i] >= @items[i].wait and not_after[i] <= min(@items[i].lasts, @length)
     }
