@@ -21,6 +21,7 @@ fn set_up_chain(name: Str) -> Customer {
 // This sends thousands of generated requests, and fails if one breaks a rule in state.stet, causes
 // a panic or gets a 500.
 test "no sequence of requests breaks a rule" (seed: request_search.Seed) with scenarios {
+  set_time_limit(120s)
   request_search.run(with_server, seed, set_up_chain, except: ["POST /password"])
 }
 
