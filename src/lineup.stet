@@ -5,10 +5,21 @@ import ./ledger
 import ./planner { Candidate, Demand, Progress }
 import ./schedule { day_seconds, Schedule }
 import ./state { Campaign, Screen, State }
-import ./timeline { Brand, Gap, Item, keeps_rivals_apart, Slot }
+import ./timeline { Brand, can_follow, clash, Gap, Item, keeps_rivals_apart, Slot }
 
 // What the screen shows just before the new loop.
 pub type Preceding = unknown | no_campaign | campaign(Text)
+
+// Whether the new loop may open with this advertiser. If the screen hasn't said what it's showing,
+// that could be anyone.
+pub spec fn Preceding.allows(self, state: State, advertiser_id: Str) -> Bool {
+  match self {
+    :unknown => every other: Text { not state.are_rivals(other, advertiser_id) }
+    :no_campaign => true
+    :campaign(id) => state.campaigns.row(id) is some(campaign)
+      and not state.are_rivals(campaign.terms.advertiser, advertiser_id)
+  }
+}
 
 // A screen that can't reach the server goes on with its last loop, but for a day at most.
 const longest_offline = day_seconds
@@ -26,12 +37,24 @@ fn Poll.time_left(self, when: Schedule) -> Int {
   when.on_air_until(@local_zone, @now, @now + longest_offline) - @now
 }
 
+pub spec fn has_saved_categories(state: State, brand: Brand) -> Bool {
+  state.advertisers.row(brand.id) is some(advertiser)
+    and brand.categories == advertiser.categories.map(category => category)
+}
+
 fn brand_of(state: State, advertiser_id: Str) -> Brand {
+  claim result.id == advertiser_id and has_saved_categories(state, result)
+
   advertiser = state.advertisers.get(advertiser_id) else panic("an advertiser is never removed")
   Brand { id: advertiser_id, categories: advertiser.categories.map(category => category) }
 }
 
 fn Poll.for_campaign(self, state: State, id: Str, campaign: Campaign) -> Candidate? {
+  proved require state.campaigns.row(id) == some(campaign)
+  claim if result is some(candidate) {
+    candidate.item.source is :campaign(_) and is_as_booked(state, candidate.item)
+  }
+
   terms = campaign.terms
   lasts = @time_left(terms.schedule)
   if lasts < terms.seconds { return none }
@@ -68,6 +91,10 @@ fn Poll.for_campaign(self, state: State, id: Str, campaign: Campaign) -> Candida
 
 // The notices are shuffled, so that each gets its turns when they don't all fit.
 fn Poll.notices(self, state: State) -> List<Candidate> {
+  claim every each in result {
+    each.item.source is :notice(_, _) and each.item.brand is none
+  }
+
   var notices = state.notices.all()
     .under(@screen.store)
     .to_list()
@@ -89,10 +116,45 @@ fn Poll.notices(self, state: State) -> List<Candidate> {
   notices
 }
 
-// Returns the advertisers whose rivals mustn't open the loop. If the screen hasn't said, it could
-// be anyone. Two from each category then stand for them all, since a clip's advertiser is at most
-// one.
+// Returns the id of one of this advertiser's rivals, if it has any.
+fn first_rival(state: State, brand: Brand) -> Text? {
+  proved require has_saved_categories(state, brand)
+  claim if result is some(id) {
+    state.are_rivals(id, brand.id)
+  } else {
+    every id: Text { not state.are_rivals(id, brand.id) }
+  }
+
+  for at, category in brand.categories {
+    invariant every id: Text {
+      if id != brand.id and state.advertisers.row(id) is some(other) {
+        every i in 0..at {
+          every each in other.categories { each != brand.categories[i] }
+        }
+      }
+    }
+
+    for row in state.advertisers.all_with_key(it => it.category, category) {
+      if row.key() != brand.id { return row.key() }
+    }
+  }
+
+  none
+}
+
+// Returns the advertisers whose rivals mustn't open the loop. If the screen hasn't said, one rival
+// of each candidate stands for everyone.
 fn Poll.follows(self, state: State, candidates: [Candidate]) -> List<Brand> {
+  proved require every each in candidates {
+    if each.item.brand is some(brand) { has_saved_categories(state, brand) }
+  }
+
+  claim every each in candidates {
+    if each.item.brand is some(brand) {
+      can_follow(result, brand) == @preceding.allows(state, brand.id)
+    }
+  }
+
   match @preceding {
     :no_campaign => []
     :campaign(id) => {
@@ -100,17 +162,30 @@ fn Poll.follows(self, state: State, candidates: [Candidate]) -> List<Brand> {
       [brand_of(state, campaign.terms.advertiser)]
     }
     :unknown => {
-      categories =
-        Set.of(candidates.filter_map(each => each.item.brand).flat_map(brand => brand.categories))
-      categories.keys().flat_map(category => {
-        state.advertisers
-          .all_with_key(it => it.category, category)
-          .limit(2)
-          .keys()
-          .map(id => Brand { id, categories: [category] })
-      })
+      var rivals = List<Brand>()
+      for at, each in candidates {
+        invariant every rival in rivals { has_saved_categories(state, rival) }
+        invariant every i in 0..at {
+          if candidates[i].item.brand is some(brand) and can_follow(rivals, brand) {
+            @preceding.allows(state, brand.id)
+          }
+        }
+
+        brand = each.item.brand else continue
+        if first_rival(state, brand) is some(id) { rivals.push(brand_of(state, id)) }
+      }
+
+      rivals
     }
   }
+}
+
+pub proof fn saved_brands_clash_as_rivals(state: State, a: Brand, b: Brand) {
+  about has_saved_categories(state, a), has_saved_categories(state, b)
+
+  require has_saved_categories(state, a), has_saved_categories(state, b)
+
+  claim clash(a, b) == state.are_rivals(a.id, b.id)
 }
 
 // A campaign's item has its saved file and length, and its advertiser's saved categories.
@@ -120,10 +195,9 @@ spec fn is_as_booked(state: State, item: Item) -> Bool {
       and item.file is some(hash)
       and hash == campaign.terms.file.sha256
       and item.seconds == campaign.terms.seconds
-      and state.advertisers.row(campaign.terms.advertiser) is some(advertiser)
       and item.brand is some(brand)
       and brand.id == campaign.terms.advertiser
-      and brand.categories == advertiser.categories.map(category => category)
+      and has_saved_categories(state, brand)
   }
 }
 
@@ -146,6 +220,7 @@ pub fn next_loop(
   }
 
   claim keeps_rivals_apart(result, [])
+  claim if result.first()?.brand() is some(opener) { preceding.allows(state, opener.id) }
 
   poll = Poll {
     screen_id,
@@ -158,10 +233,14 @@ pub fn next_loop(
   campaigns = state.campaigns_in(screen.store, now)
     .filter_map(((id, campaign)) => poll.for_campaign(state, id, campaign))
   follows = poll.follows(state, campaigns)
-  planner.compose(
-    screen.loop_seconds,
-    campaigns + poll.notices(state),
-    state.files_on(screen_id),
-    follows,
-  )
+  prove every each in campaigns { is_as_booked(state, each.item) }
+  candidates = campaigns + poll.notices(state)
+  prove every each in candidates { is_as_booked(state, each.item) }
+  prove every each in candidates {
+    if each.item.brand is some(brand) and can_follow(follows, brand) {
+      preceding.allows(state, brand.id)
+    }
+  }
+
+  planner.compose(screen.loop_seconds, candidates, state.files_on(screen_id), follows)
 }

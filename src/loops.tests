@@ -119,3 +119,40 @@ test "a clip's gap carries over from the loop before" with scenarios {
     expect polled(screen) == "30 a15 15"
   })
 }
+
+test "without `after`, a rival counts even if an advertiser lists a category twice" with scenarios {
+  with_server(() => {
+    admin = log_in("admin")
+    (_, screen) = add_screen(add_store("UTC"), 60)
+    twice =
+      created(admin.post("/advertisers", object("'name':'Fizz','categories':['cola','cola']")))
+    _ = Booking { advertiser: twice }.book(admin)
+    confirm_files(screen, ["a"])
+    expect shown(screen.get("/screen/loop")) == "a15 45"
+
+    _ = add_advertiser(admin, "cola")
+    expect shown(screen.get("/screen/loop")) == "2 a15 43"
+  })
+}
+
+test "a loop waits only for rivals of what it follows, even if that campaign has been stopped"
+    with scenarios {
+  with_server(() => {
+    admin = log_in("admin")
+    (_, screen) = add_screen(add_store("UTC"), 60)
+    fizz = created(admin.post("/advertisers", object("'name':'Fizz','categories':['tea','cola']")))
+    _ = Booking { advertiser: fizz }.book(admin)
+    confirm_files(screen, ["a"])
+
+    for (advertiser, expected) in [
+      (fizz, "a15 45"),
+      (add_advertiser(admin, "shoes"), "a15 45"),
+      (add_advertiser(admin, "tea"), "2 a15 43"),
+      (add_advertiser(admin, "cola"), "2 a15 43"),
+    ] {
+      before = Booking { advertiser }.book(admin)
+      _ = admin.post("/campaigns/{before}/stop", "")
+      expect polled(screen, after: before) == expected
+    }
+  })
+}

@@ -52,6 +52,11 @@ pub data AdvertiserIndexes { category: store.Index<Text> }
 
 pub AdvertiserIndexes is store.Indexes<Text, Advertiser> {
   fn add_keys(edit self, _id: Text, advertiser: Advertiser) {
+    claim every key: Text {
+      @category.has(key)
+        == ((old @category).has(key) or advertiser.categories.any(category => category == key))
+    }
+
     for category in advertiser.categories { @category.add(category) }
   }
 }
@@ -117,6 +122,14 @@ pub fn State.may_market(self, user_id: Str, role: Int) -> Bool {
 
 pub fn State.may_manage(self, user_id: Str, role: Int, store_id: Str) -> Bool {
   role >= admin_role or (@people.get(user_id) is some(rights) and rights.manages.has(store_id))
+}
+
+// Two different advertisers who have a saved category in common.
+pub spec fn State.are_rivals(self, a: Str, b: Str) -> Bool {
+  a != b
+    and @advertisers.row(a) is some(one)
+    and @advertisers.row(b) is some(other)
+    and any category in one.categories { other.categories.has(category) }
 }
 
 // Returns the ids of the campaigns that may still play somewhere, now or later.
