@@ -55,8 +55,28 @@ pub data Schedule { first_day: Date, last_day: Date, hours: Hours = all_day }
 
 pub Schedule is Json
 
+// What the claims mean by "on its dates and in its local hours".
+pub spec fn Schedule.is_on_air(self, local_zone: Zone, instant: Int) -> Bool {
+  is_moment(instant)
+    and @has_local(instant + local_zone.offset_at(Moment.from_seconds(instant)).seconds)
+}
+
+pub spec fn is_moment(instant: Int) -> Bool { -576_460_752_304 <= instant <= 576_460_752_303 }
+
+spec fn Schedule.has_local(self, local: Int) -> Bool {
+  @first_day.day_number() <= local.floor_div(86_400) <= @last_day.day_number()
+    and any window in @hours {
+      window.from.minutes * 60 <= local.floor_mod(86_400) < window.until.minutes * 60
+    }
+}
+
 // Returns the local second at which the window that has `local` in it closes, if there is one.
 fn Schedule.window_end(self, local: Int) -> Int? {
+  claim (result is not none) == @has_local(local)
+  claim if result is some(end) {
+    local < end and every second in local..end { @has_local(second) }
+  }
+
   (day, second) = (local.floor_div(day_seconds), local.floor_mod(day_seconds))
   if not (@first_day.day_number() <= day <= @last_day.day_number()) { return none }
   window = try @hours.first_where(each => each.start() <= second < each.end())
@@ -77,6 +97,15 @@ fn Schedule.seconds_before(self, local: Int) -> Int {
 
 // Returns the zone's offset at an instant, and how far that holds on the way to `limit`.
 fn offset_span(local_zone: Zone, at: Int, limit: Int) -> (Int, Int) {
+  proved require at < limit
+  claim is_moment(at) and at <= result.1 <= limit
+  claim result.0 == local_zone.offset_at(Moment.from_seconds(at)).seconds
+  claim every instant in at..result.1 {
+    if is_moment(instant) {
+      local_zone.offset_at(Moment.from_seconds(instant)).seconds == result.0
+    }
+  }
+
   moment = Moment.from_seconds(at)
   change = local_zone.next_change(moment)?.seconds() else limit
   (local_zone.offset_at(moment).seconds, min(change, limit))
@@ -97,8 +126,15 @@ pub fn Schedule.airtime(self, local_zone: Zone, from: Int, until: Int) -> Int {
 
 // Returns the first instant from `now` on that isn't scheduled, or `limit` if that's sooner.
 pub fn Schedule.on_air_until(self, local_zone: Zone, now: Int, limit: Int) -> Int {
+  claim now <= result <= max(now, limit)
+  claim every instant in now..result { @is_on_air(local_zone, instant) }
+  claim result >= limit or not @is_on_air(local_zone, result)
+
   var at = now
   while at < limit {
+    invariant now <= at <= max(now, limit)
+    invariant every instant in now..at { @is_on_air(local_zone, instant) }
+
     (offset, end) = offset_span(local_zone, at, limit)
     closes = @window_end(at + offset) else break
     at = min(closes - offset, end)
