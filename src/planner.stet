@@ -1,7 +1,10 @@
 // Composes one loop for one screen. It decides which play is added next, until nothing more is
 // wanted or fits.
 import ./arrangement { busy_seconds, Packing }
-import ./timeline { Brand, Cue, is_sound, Item, keeps_rivals_apart, Seconds, Slot, Stage }
+import ./timeline {
+  Brand, Cue, has_each_campaign_once, is_sound, Item, keeps_rivals_apart, keeps_spacing,
+  keeps_times, Seconds, Slot, Stage,
+}
 
 pub const whole_share = 10_000  // A share is in hundredths of a percent.
 
@@ -116,6 +119,11 @@ pub fn compose(
     if slot.item is some(item) {
       any each in candidates { each.item == item }
     }
+  }
+
+  claim keeps_times(result)
+  claim if has_each_campaign_once(candidates.map(each => each.item)) {
+    keeps_spacing(result, length)
   }
 
   playable = candidates.filter(each => each.item.file.map(hash => downloaded.has(hash)) else true)

@@ -1,5 +1,6 @@
 // Lays plays out on a loop's timeline, and fills the rest with filler. This module doesn't choose
 // what to play or in which order. It's what keeps any choice within the rules.
+part proofs/timeline
 
 pub type Seconds = Int where 1 <= it <= 3_600
 pub type Gap = Int where 0 <= it <= 3_600
@@ -175,14 +176,57 @@ pub spec fn has_whole_items(slots: [Slot], items: [Item]) -> Bool {
   }
 }
 
+// The second of the loop at which a slot starts.
+pub spec fn start_of(slots: [Slot], k: Int) -> Int {
+  if 0 <= k <= slots.size { slots[..k].sum(slot => slot.seconds) } else { 0 }
+}
+
+pub spec fn keeps_times(slots: [Slot]) -> Bool {
+  every k in 0..slots.size {
+    if slots[k].item is some(item) {
+      item.wait <= start_of(slots, k) and start_of(slots, k) + item.seconds <= item.lasts
+    }
+  }
+}
+
+pub spec fn is_same_campaign(a: Item, b: Item) -> Bool {
+  a.source is :campaign(one) and b.source is :campaign(other) and one == other
+}
+
+// `fit` knows a clip by its index, so it wouldn't keep a gap between two items for one campaign.
+pub spec fn has_each_campaign_once(items: [Item]) -> Bool {
+  every j in 0..items.size {
+    every k in 0..items.size {
+      if is_same_campaign(items[j], items[k]) { j == k }
+    }
+  }
+}
+
+// Each slot of a campaign is at least its gap before its later ones, in this pass and in the next.
+pub spec fn keeps_spacing(slots: [Slot], length: Int) -> Bool {
+  every j in 0..slots.size {
+    every k in 0..slots.size {
+      if slots[j].item is some(a) and slots[k].item is some(b) and is_same_campaign(a, b) {
+        next_start = start_of(slots, k) + if j < k { 0 } else { length }
+        next_start >= start_of(slots, j) + a.seconds + a.min_gap
+      }
+    }
+  }
+}
+
 pub fn Stage.slots(self, cues: [Cue]) -> List<Slot> {
   proved require is_sound(self, cues)
   claim result.sum(slot => slot.seconds) == @length
   claim has_whole_items(result, @items)
   claim keeps_rivals_apart(result, @follows)
+  claim keeps_times(result)
+  claim if has_each_campaign_once(@items) { keeps_spacing(result, @length) }
 
   var slots = List<Slot>(), filled = 0
+  spec var cue_of: [Int] = []
   for k, cue in cues {
+    invariant plays_cues(slots, cue_of, self, cues)
+    invariant every index in cue_of { index < k }
     invariant filled == slots.sum(slot => slot.seconds) and has_whole_items(slots, @items)
     invariant every i in 1..slots.size { not clash(slots[i - 1].brand(), slots[i].brand()) }
     invariant if k == 0 {
@@ -194,11 +238,26 @@ pub fn Stage.slots(self, cues: [Cue]) -> List<Slot> {
         and slots[0].item == if cues[0].start > 0 { none } else { some(@items[cues[0].item]) }
     }
 
-    if cue.start > filled { slots.push(Slot { seconds: cue.start - filled }) }
+    if cue.start > filled {
+      proof starts_are_kept(slots, Slot { seconds: cue.start - filled })
+      slots.push(Slot { seconds: cue.start - filled })
+      spec cue_of = cue_of + [k]
+    }
+
+    prove plays_cues(slots, cue_of, self, cues)
+    prove start_of(slots, slots.size) == cue.start
+    proof starts_are_kept(slots, Slot { seconds: cue.end - cue.start, item: @items[cue.item] })
     slots.push(Slot { seconds: cue.end - cue.start, item: @items[cue.item] })
+    spec cue_of = cue_of + [k]
     filled = cue.end
   }
 
-  if filled < @length { slots.push(Slot { seconds: @length - filled }) }
+  if filled < @length {
+    proof starts_are_kept(slots, Slot { seconds: @length - filled })
+    slots.push(Slot { seconds: @length - filled })
+    spec cue_of = cue_of + [cues.size]
+  }
+
+  proof slots_keep_cues_times(slots, cue_of, self, cues)
   slots
 }
