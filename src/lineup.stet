@@ -5,7 +5,10 @@ import ./ledger
 import ./planner { Candidate, Demand, Progress }
 import ./schedule { day_seconds, Schedule }
 import ./state { Campaign, Screen, State }
-import ./timeline { Brand, can_follow, clash, Gap, Item, keeps_rivals_apart, Slot }
+import ./timeline {
+  Brand, can_follow, clash, Gap, has_each_campaign_once, Item, keeps_rivals_apart, keeps_spacing,
+  keeps_times, Slot,
+}
 
 // What the screen shows just before the new loop.
 pub type Preceding = unknown | no_campaign | campaign(Text)
@@ -21,6 +24,19 @@ pub spec fn Preceding.allows(self, state: State, advertiser_id: Str) -> Bool {
   }
 }
 
+// The instant that a campaign's gap runs from. A screen's clock may be ahead, but a play that it
+// has reported is over.
+pub spec fn Preceding.last_ended(
+  self,
+  state: State,
+  campaign_id: Str,
+  screen_id: Str,
+  now: Int,
+) -> Int {
+  if self is :campaign(playing) and playing == campaign_id { return now }
+  min(state.tallies.row((campaign_id, screen_id))?.last_ended else 0, now)
+}
+
 // A screen that can't reach the server goes on with its last loop, but for a day at most.
 const longest_offline = day_seconds
 
@@ -34,6 +50,9 @@ data Poll {
 
 // Returns how many more seconds the schedule allows without a break.
 fn Poll.time_left(self, when: Schedule) -> Int {
+  claim 0 <= result <= longest_offline
+  claim when.stays_on_air(@local_zone, @now, @now + result)
+
   when.on_air_until(@local_zone, @now, @now + longest_offline) - @now
 }
 
@@ -51,8 +70,11 @@ fn brand_of(state: State, advertiser_id: Str) -> Brand {
 
 fn Poll.for_campaign(self, state: State, id: Str, campaign: Campaign) -> Candidate? {
   proved require state.campaigns.row(id) == some(campaign)
+  proved require campaign.stopped_at is none and campaign.terms.covers(@screen.store)
   claim if result is some(candidate) {
-    candidate.item.source is :campaign(_) and is_as_booked(state, candidate.item)
+    candidate.item.source is :campaign(source)
+      and source == id
+      and @is_as_saved(state, candidate.item)
   }
 
   terms = campaign.terms
@@ -89,10 +111,31 @@ fn Poll.for_campaign(self, state: State, id: Str, campaign: Campaign) -> Candida
   Candidate { item, demand }
 }
 
+fn Poll.campaigns(self, state: State, now: Moment) -> List<Candidate> {
+  claim every each in result { @is_as_saved(state, each.item) }
+  claim has_each_campaign_once(result.map(each => each.item))
+
+  booked = state.campaigns_in(@screen.store, now)
+  var candidates = List<Candidate>()
+  for at, (id, campaign) in booked {
+    invariant every each in candidates { @is_as_saved(state, each.item) }
+    invariant has_each_campaign_once(candidates.map(each => each.item))
+    invariant every each in candidates {
+      every later in at..booked.size {
+        each.item.source is :campaign(source) and source != booked[later].0
+      }
+    }
+
+    if @for_campaign(state, id, campaign) is some(candidate) { candidates.push(candidate) }
+  }
+
+  candidates
+}
+
 // The notices are shuffled, so that each gets its turns when they don't all fit.
 fn Poll.notices(self, state: State) -> List<Candidate> {
   claim every each in result {
-    each.item.source is :notice(_, _) and each.item.brand is none
+    each.item.source is :notice(_, _) and @is_as_saved(state, each.item)
   }
 
   var notices = state.notices.all()
@@ -188,17 +231,40 @@ pub proof fn saved_brands_clash_as_rivals(state: State, a: Brand, b: Brand) {
   claim clash(a, b) == state.are_rivals(a.id, b.id)
 }
 
-// A campaign's item has its saved file and length, and its advertiser's saved categories.
-spec fn is_as_booked(state: State, item: Item) -> Bool {
-  if item.source is :campaign(id) {
-    state.campaigns.row(id) is some(campaign)
+// An item says what's saved about its campaign or notice, and is on air for as long as it `lasts`.
+pub spec fn is_as_saved(
+  state: State,
+  screen_id: Str,
+  store_id: Str,
+  local_zone: Zone,
+  now: Int,
+  preceding: Preceding,
+  item: Item,
+) -> Bool {
+  0 <= item.lasts <= longest_offline and match item.source {
+    :campaign(id) => state.campaigns.row(id) is some(campaign)
+      and campaign.stopped_at is none
+      and campaign.terms.covers(store_id)
       and item.file is some(hash)
       and hash == campaign.terms.file.sha256
       and item.seconds == campaign.terms.seconds
       and item.brand is some(brand)
       and brand.id == campaign.terms.advertiser
       and has_saved_categories(state, brand)
+      and campaign.terms.schedule.stays_on_air(local_zone, now, now + item.lasts)
+      and item.min_gap == campaign.terms.min_gap_seconds
+      and now + item.wait >= preceding.last_ended(state, id, screen_id, now) + item.min_gap
+    :notice(id, text) => state.notices.row((store_id, id)) is some(notice)
+      and text == notice.text
+      and item.file == notice.file?.sha256
+      and item.seconds == notice.seconds
+      and item.brand is none
+      and notice.schedule.stays_on_air(local_zone, now, now + item.lasts)
   }
+}
+
+spec fn Poll.is_as_saved(self, state: State, item: Item) -> Bool {
+  is_as_saved(state, @screen_id, @screen.store, @local_zone, @now, @preceding, item)
 }
 
 pub fn next_loop(
@@ -216,7 +282,22 @@ pub fn next_loop(
   }
 
   claim every slot in result {
-    if slot.item is some(item) { is_as_booked(state, item) }
+    if slot.item is some(item) {
+      is_as_saved(
+        state,
+        screen_id,
+        screen.store,
+        state.zone_of(screen.store),
+        now.seconds(),
+        preceding,
+        item,
+      )
+    }
+  }
+
+  claim keeps_times(result) and keeps_spacing(result, screen.loop_seconds)
+  claim every slot in result {
+    slot.seconds > 0 and if slot.item is some(item) { slot.seconds == item.seconds }
   }
 
   claim keeps_rivals_apart(result, [])
@@ -230,12 +311,11 @@ pub fn next_loop(
     preceding,
   }
 
-  campaigns = state.campaigns_in(screen.store, now)
-    .filter_map(((id, campaign)) => poll.for_campaign(state, id, campaign))
+  campaigns = poll.campaigns(state, now)
   follows = poll.follows(state, campaigns)
-  prove every each in campaigns { is_as_booked(state, each.item) }
   candidates = campaigns + poll.notices(state)
-  prove every each in candidates { is_as_booked(state, each.item) }
+  prove every each in candidates { poll.is_as_saved(state, each.item) }
+  prove has_each_campaign_once(candidates.map(each => each.item))
   prove every each in candidates {
     if each.item.brand is some(brand) and can_follow(follows, brand) {
       preceding.allows(state, brand.id)

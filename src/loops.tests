@@ -1,7 +1,7 @@
 import server/scenarios { day, hour, Reply, TestClient, wait }
 import ./scenes {
-  add_advertiser, add_screen, add_store, Booking, confirm_files, created, log_in, manager,
-  notice_body, object, play, report_plays, with_server,
+  add_advertiser, add_screen, add_store, Booking, confirm_files, created, hash, log_in, manager,
+  notice_body, object, play, report_plays, wait_until, with_server,
 }
 
 // Shows a loop as "a15 notice10 5", where a clip is its hash's digit and a bare number is filler.
@@ -56,6 +56,35 @@ test "a notice plays in its own store, and waits for its file if it has one" wit
 
     confirm_files(screen, ["b"])
     expect polled(screen) == "notice10 20 notice10 20"
+  })
+}
+
+test "a notice plays with its own file, in its local hours, and is over when they end"
+    with scenarios {
+  with_server(() => {
+    (admin, tokyo) = (log_in("admin"), add_store("Asia/Tokyo"))
+    (_, screen) = add_screen(tokyo, 60)
+    hours = [("19:00", "20:00"), ("21:00", "21:30")]
+    _ = created(admin.post("/stores/{tokyo}/notices", notice_body("Fresh bread", "b", hours)))
+    confirm_files(screen, ["a", "b"])
+
+    for (time_in_utc, until) in [
+      ("09:59:59", none),
+      ("10:00:00", some("11:00:00")),
+      ("10:59:50", some("11:00:00")),
+      ("10:59:51", none),
+      ("12:00:00", some("12:30:00")),
+      ("12:30:00", none),
+    ] {
+      wait_until(time_in_utc)
+      reply = screen.get("/screen/loop")
+      if until is some(end) {
+        expect shown(reply) == "notice10 50" and reply.text_at("slots.0.sha256") == hash("b")
+        expect reply.text_at("slots.0.until") == "2027-03-01T{end}.000Z"
+      } else {
+        expect shown(reply) == "60"
+      }
+    }
   })
 }
 
@@ -114,7 +143,7 @@ test "a clip's gap carries over from the loop before" with scenarios {
     confirm_files(screen, ["a"])
     expect polled(screen, after: id) == "40 a15 5"
 
-    wait(Moment.from_seconds(1_803_895_225) - Clock.now())  // until 10:00:25
+    wait_until("10:00:25")
     _ = report_plays(screen, [play(id, "10:00:00", 15)])
     expect polled(screen) == "30 a15 15"
   })

@@ -29,12 +29,16 @@ test "no sequence of requests breaks a rule" (seed: request_search.Seed) with sc
 fn set_up_store(name: Str) -> Customer {
   (admin, store) = (log_in("admin"), add_store("Europe/London"))
   (mia, max) = (marketer("{name}-marketer"), manager("{name}-manager", store))
-  (_, screen) = add_screen(store, 60)
+  (screen_id, screen) = add_screen(store, 60)
 
   // Rivalries are the whole chain's, so a shared category would rightly change both stores' loops.
   campaign = Booking { advertiser: add_advertiser(mia, name), store }.book(mia)
-  _ = max.post("/stores/{store}/notices", notice_body("Hello from {name}", "b"))
+  _ = max.post("/stores/{store}/notices", notice_body("Hello from {name}", "b", [
+    ("08:00", "20:00"),
+  ]))
   confirm_files(screen, ["a"])
+  _ = screen.get("/screen/loop?after=none")
+  _ = max.get("/screens/{screen_id}/loop?after=none")
   _ = report_plays(screen, [play(campaign, "09:00:30", 15)])
   Customer {
     people: [max, screen],

@@ -1,9 +1,8 @@
 import tasks
-import time
 import server/scenarios { day, hour, kill, start, TestClient, wait }
 import ./scenes {
   add_advertiser, add_screen, add_store, Booking, confirm_files, log_in, manager, object, play,
-  report_plays, with_server,
+  report_plays, wait_until, with_server,
 }
 
 // Returns the promised, delivered and missing seconds.
@@ -14,10 +13,6 @@ fn totals(by: TestClient, id: Str) -> (Int, Int, Int) {
     report.int_at("delivered_seconds"),
     report.int_at("shortfall_seconds"),
   )
-}
-
-fn wait_until(time_of_day: Str) {
-  wait((time.parse("2027-03-01T{time_of_day}Z") else panic("that's a time")) - Clock.now())
 }
 
 test "a report adds up its screens, and one's extra plays don't hide another's shortfall"

@@ -1,6 +1,7 @@
 // Helpers for the tests that run the real server on a simulated network, disk and clock. Each scene
 // starts on Monday 2027-03-01, just after 09:00 UTC.
-import server/scenarios { Reply, TestClient, anonymous, as_user }
+import time
+import server/scenarios { Reply, TestClient, anonymous, as_user, wait }
 import ./main
 
 pub fn with_server(scene: fn()) {
@@ -84,8 +85,10 @@ pub fn Booking.body(self) -> Text {
 pub fn Booking.book(self, by: TestClient) -> Text { created(by.post("/campaigns", @body())) }
 
 // A notice of 10 seconds, for all of March.
-pub fn notice_body(text: Str, clip: Str? = none) -> Text {
-  schedule = object("'first_day':'2027-03-01','last_day':'2027-03-31'")
+pub fn notice_body(text: Str, clip: Str? = none, hours: [(Str, Str)] = []) -> Text {
+  windows = hours.map(((from, until)) => object("'from':'{from}','until':'{until}'")).join(",")
+  dates = "'first_day':'2027-03-01','last_day':'2027-03-31'"
+  schedule = object(if hours.is_empty() { dates } else { "{dates},'hours':[{windows}]" })
   picture = if clip is some(digit) { file(digit) } else { "null" }
   object("'text':'{text}','file':{picture},'seconds':10,'schedule':{schedule}")
 }
@@ -93,6 +96,16 @@ pub fn notice_body(text: Str, clip: Str? = none) -> Text {
 pub fn confirm_files(screen: TestClient, clips: [Str]) {
   hashes = clips.map(clip => "'{hash(clip)}'").join(",")
   expect screen.put("/screen/files", object("'downloaded':[{hashes}]")).status() == 204
+}
+
+// Waits for a time in UTC, on the first day of the scene.
+pub fn wait_until(time_of_day: Str) {
+  wait_for(time.parse("2027-03-01T{time_of_day}Z") else panic("that's a time"))
+}
+
+// A long wait is made in jumps, and can end a little early.
+pub fn wait_for(moment: Moment) {
+  while Clock.now() < moment { wait(max(moment - Clock.now(), 1ms)) }
 }
 
 // A play on the first day of the scene, at a time in UTC.

@@ -61,6 +61,10 @@ pub spec fn Schedule.is_on_air(self, local_zone: Zone, instant: Int) -> Bool {
     and @has_local(instant + local_zone.offset_at(Moment.from_seconds(instant)).seconds)
 }
 
+pub spec fn Schedule.stays_on_air(self, local_zone: Zone, from: Int, until: Int) -> Bool {
+  every instant in from..until { @is_on_air(local_zone, instant) }
+}
+
 pub spec fn is_moment(instant: Int) -> Bool { -576_460_752_304 <= instant <= 576_460_752_303 }
 
 spec fn Schedule.has_local(self, local: Int) -> Bool {
@@ -127,13 +131,13 @@ pub fn Schedule.airtime(self, local_zone: Zone, from: Int, until: Int) -> Int {
 // Returns the first instant from `now` on that isn't scheduled, or `limit` if that's sooner.
 pub fn Schedule.on_air_until(self, local_zone: Zone, now: Int, limit: Int) -> Int {
   claim now <= result <= max(now, limit)
-  claim every instant in now..result { @is_on_air(local_zone, instant) }
+  claim @stays_on_air(local_zone, now, result)
   claim result >= limit or not @is_on_air(local_zone, result)
 
   var at = now
   while at < limit {
     invariant now <= at <= max(now, limit)
-    invariant every instant in now..at { @is_on_air(local_zone, instant) }
+    invariant @stays_on_air(local_zone, now, at)
 
     (offset, end) = offset_span(local_zone, at, limit)
     closes = @window_end(at + offset) else break

@@ -80,7 +80,16 @@ pub data Terms is Json {
   stores: StoreIds? = none,
 }
 
-pub fn Terms.covers(self, store_id: Str) -> Bool { @stores?.has(store_id) else true }
+pub fn Terms.covers(self, store_id: Str) -> Bool {
+  claim result
+    == if @stores is some(ids) {
+      any id in ids { id == store_id }
+    } else {
+      true
+    }
+
+  @stores?.has(store_id) else true
+}
 
 pub data Campaign { terms: Terms, booked_at: Moment, stopped_at: Moment? = none }
 pub data CampaignIndexes { runs_until: store.Index<Date> }
@@ -134,11 +143,30 @@ pub spec fn State.are_rivals(self, a: Str, b: Str) -> Bool {
 
 // Returns the ids of the campaigns that may still play somewhere, now or later.
 pub fn State.unfinished_campaigns(self, now: Moment) -> List<Text> {
-  @campaigns.all_by(it => it.runs_until).from(schedule.earliest_date(now)).keys()
+  claim every id in result {
+    @campaigns.row(id) is some(campaign) and campaign.stopped_at is none
+  }
+
+  claim every j in 0..result.size {
+    every k in 0..j { result[j] != result[k] }
+  }
+
+  // An index doesn't promise to give a row only once, and a campaign's gap depends on that.
+  Set.of(@campaigns.all_by(it => it.runs_until).from(schedule.earliest_date(now)).keys()).keys()
 }
 
 // Returns the unfinished campaigns that are booked for a store, with their ids.
 pub fn State.campaigns_in(self, store_id: Str, now: Moment) -> List<(Text, Campaign)> {
+  claim every (id, campaign) in result {
+    @campaigns.row(id) == some(campaign)
+      and campaign.stopped_at is none
+      and campaign.terms.covers(store_id)
+  }
+
+  claim every j in 0..result.size {
+    every k in 0..j { result[j].0 != result[k].0 }
+  }
+
   // A campaign can list thousands of stores, so only those that are wanted are copied.
   @campaigns.get_all(@unfinished_campaigns(now).filter(id => {
     @campaigns.read(id, campaign => campaign.terms.covers(store_id)) == true
@@ -146,6 +174,9 @@ pub fn State.campaigns_in(self, store_id: Str, now: Moment) -> List<(Text, Campa
 }
 
 pub fn State.zone_of(self, store_id: Str) -> Zone {
+  claim @stores.row(store_id) is some(saved)
+    and identical(tzdata.load(saved.time_zone), some(result))
+
   shop = @stores.get(store_id) else panic("a store is never removed")
   tzdata.load(shop.time_zone) else panic("a ZoneName is a known zone")
 }
