@@ -1,7 +1,10 @@
 // A screen polls for its next loop. Each is composed afresh from what's saved now, so a stopped
 // campaign, a deleted file or a new rivalry takes effect at the next poll. A poll saves nothing.
+part loop_rules, proofs/loops
+
 import error
 import json { Json }
+import zone { Zone }
 import server/http { Request, SignedIn }
 import server/verbs { Verbs }
 import ./access
@@ -30,9 +33,11 @@ data SlotView {
 
 data LoopView is Json { composed_at: Moment, loop_seconds: Int, slots: List<SlotView> }
 
-fn slot_view(slot: Slot, composed_at: Moment) -> SlotView {
+fn slot_view(slot: Slot, now: Int) -> SlotView {
+  claim shows(result, slot, now)
+
   item = slot.item else return SlotView { kind: :filler, seconds: slot.seconds }
-  (seconds, sha256, until) = (slot.seconds, item.file, composed_at + 1s * item.lasts)
+  (seconds, sha256, until) = (slot.seconds, item.file, Moment.from_seconds(now + item.lasts))
   match item.source {
     :campaign(id) => SlotView {
       kind: :campaign,
@@ -50,27 +55,52 @@ fn slot_view(slot: Slot, composed_at: Moment) -> SlotView {
 data Handover is http.Query { after: Text? = none }
 
 fn Handover.preceding(self, state: State) -> Preceding {
+  claim match @after {
+    none => succeeds and result is :unknown
+    some(id) if id == "none" => succeeds and result is :no_campaign
+    some(id) => if state.campaigns.row(id) is none {
+      fails
+    } else {
+      succeeds and result == :campaign(id)
+    }
+  }
+
   id = @after else return :unknown
   if id == "none" { return :no_campaign }
   error.check(state.campaigns.has(id), "`after` isn't a campaign", code: "unknown_campaign")
   :campaign(id)
 }
 
-fn loop_view(state: State, id: Str, screen: Screen, now: Moment, handover: Handover) -> LoopView {
-  composed_at = now.round_down(1s)
-  slots = lineup.next_loop(state, id, screen, composed_at, handover.preceding(state))
-  LoopView {
-    composed_at,
-    loop_seconds: screen.loop_seconds,
-    slots: slots.map(slot => slot_view(slot, composed_at)),
+fn loop_view(state: State, id: Str, screen: Screen, now: Moment, preceding: Preceding) -> LoopView {
+  proved require state.screens.row(id) == some(screen)
+  claim result.composed_at.seconds() == now.seconds() and result.loop_seconds == screen.loop_seconds
+  claim result.slots.sum(slot => slot.seconds) == screen.loop_seconds
+  claim has_only_confirmed_files(result, state, id)
+  claim parts_rivals(result, state, preceding)
+  claim every slot in result.slots {
+    is_as_saved(slot, state, screen.store, state.zone_of(screen.store), now.seconds())
   }
+
+  claim ends_in_time(result)
+  claim keeps_gaps(result, state, id, preceding)
+
+  slots = lineup.next_loop(state, id, screen, now, preceding)
+  view = LoopView {
+    composed_at: Moment.from_seconds(now.seconds()),
+    loop_seconds: screen.loop_seconds,
+    slots: slots.map(slot => slot_view(slot, now.seconds())),
+  }
+
+  prove shows_all(view, slots)
+  proof starts_agree(view, slots, slots.size)
+  view
 }
 
 fn poll(caller: SignedIn<Text>, request: Request, handover: Handover) -> LoopView {
   now = Clock.now()
   database.read(request, state => {
     (id, screen) = access.own_screen(state, caller)
-    loop_view(state, id, screen, now, handover)
+    loop_view(state, id, screen, now, handover.preceding(state))
   })
 }
 
@@ -81,6 +111,6 @@ fn preview(caller: SignedIn<Text>, request: Request, id: Str, handover: Handover
     screen = error.found(state.screens.get(id))
     access.require_store_visible(state, caller, screen.store)
     screens.require_in_service(screen)
-    loop_view(state, id, screen, now, handover)
+    loop_view(state, id, screen, now, handover.preceding(state))
   })
 }
