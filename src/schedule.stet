@@ -2,6 +2,8 @@
 //
 // An instant here is a whole number of seconds since 1970 in UTC. A "local second" is that plus the
 // zone's offset, so it counts what the clock on the shop's wall shows.
+part proofs/schedule
+
 import json { Json }
 import time { Date }
 import zone { Zone }
@@ -37,8 +39,19 @@ fn Window.end(self) -> Int { @until.minutes * 60 }
 pub type Hours = List<Window>
   where are_in_order(it), "must be 1 to 24 windows, in order and not overlapping"
 
+spec fn are_apart(windows: [Window]) -> Bool {
+  every k in 0..windows.size {
+    windows[k].from.minutes < windows[k].until.minutes
+      and every j in 0..k { windows[j].until.minutes <= windows[k].from.minutes }
+  }
+}
+
 fn are_in_order(windows: [Window]) -> Bool {
+  claim if result { are_apart(windows) }
+
   for at, window in windows {
+    invariant are_apart(windows[..at])
+
     if window.start() >= window.end() { return false }
     if at > 0 and window.start() < windows[at - 1].end() { return false }
   }
@@ -65,6 +78,15 @@ pub spec fn Schedule.stays_on_air(self, local_zone: Zone, from: Int, until: Int)
   every instant in from..until { @is_on_air(local_zone, instant) }
 }
 
+pub spec fn Schedule.seconds_on_air(self, local_zone: Zone, from: Int, until: Int) -> Int {
+  claim 0 <= result <= max(until - from, 0)
+  decreases until - from
+
+  if until <= from { return 0 }
+  @seconds_on_air(local_zone, from, until - 1)
+    + if @is_on_air(local_zone, until - 1) { 1 } else { 0 }
+}
+
 pub spec fn is_moment(instant: Int) -> Bool { -576_460_752_304 <= instant <= 576_460_752_303 }
 
 spec fn Schedule.has_local(self, local: Int) -> Bool {
@@ -89,6 +111,8 @@ fn Schedule.window_end(self, local: Int) -> Int? {
 
 // Counts the scheduled local seconds before `local`.
 fn Schedule.seconds_before(self, local: Int) -> Int {
+  claim result == seconds_in(@hours, @elapsed(local))
+
   start = Int(@first_day.day_number()) * day_seconds
   end = (Int(@last_day.day_number()) + 1) * day_seconds
   elapsed = local.clamp(start, end) - start
@@ -118,9 +142,14 @@ fn offset_span(local_zone: Zone, at: Int, limit: Int) -> (Int, Int) {
 // Counts the scheduled seconds that really pass from one instant until another. An hour that the
 // clocks skip isn't counted, and one that they repeat is counted twice.
 pub fn Schedule.airtime(self, local_zone: Zone, from: Int, until: Int) -> Int {
+  claim result == @seconds_on_air(local_zone, from, until)
+
   var total = 0, at = from
   while at < until {
+    invariant from <= at <= max(from, until) and total == @seconds_on_air(local_zone, from, at)
+
     (offset, end) = offset_span(local_zone, at, until)
+    proof span_is_counted(self, local_zone, from, at, end, offset)
     total += @seconds_before(end + offset) - @seconds_before(at + offset)
     at = end
   }
