@@ -1,16 +1,77 @@
 // The seconds that a campaign is promised on a screen, and those that it's been given. Instants are
 // whole seconds since 1970.
+part proofs/ledger
+
 import zone { Zone }
 import ./planner { whole_share }
 import ./state { Campaign, Screen }
 
-// Counts the seconds between two instants in which the campaign was due on the screen. Nothing is
-// due before it was booked or the screen was added, or after either was ended.
+// Whether a campaign is due on a screen in this second. Nothing is due before it was booked or the
+// screen was added, or after either was ended.
+pub spec fn is_due(campaign: Campaign, screen: Screen, local_zone: Zone, instant: Int) -> Bool {
+  campaign.terms.covers(screen.store)
+    and campaign.terms.schedule.is_on_air(local_zone, instant)
+    and campaign.booked_at.seconds() <= instant
+    and screen.added_at.seconds() <= instant
+    and if campaign.stopped_at is some(stopped) { instant < stopped.seconds() }
+    and if screen.retired_at is some(retired) { instant < retired.seconds() }
+}
+
+pub spec fn seconds_due(
+  campaign: Campaign,
+  screen: Screen,
+  local_zone: Zone,
+  from: Int,
+  until: Int,
+) -> Int {
+  claim 0 <= result <= max(until - max(from, screen.added_at.seconds()), 0)
+  decreases until - from
+
+  if until <= from { return 0 }
+  seconds_due(campaign, screen, local_zone, from, until - 1)
+    + if is_due(campaign, screen, local_zone, until - 1) { 1 } else { 0 }
+}
+
+// Counts the seconds between two instants in which the campaign was due on the screen.
 pub fn airtime(campaign: Campaign, screen: Screen, local_zone: Zone, from: Int, until: Int) -> Int {
-  if not campaign.terms.covers(screen.store) { return 0 }
+  claim result == seconds_due(campaign, screen, local_zone, from, until)
+
+  if not campaign.terms.covers(screen.store) {
+    proof due_is_on_air_between(campaign, screen, local_zone, from, until, from, from)
+    return 0
+  }
+
   start = max(from, max(campaign.booked_at, screen.added_at).seconds())
   end = min(campaign.stopped_at?.seconds() else until, screen.retired_at?.seconds() else until)
+  proof due_is_on_air_between(campaign, screen, local_zone, from, until, start, end)
   campaign.terms.schedule.airtime(local_zone, start, min(end, until))
+}
+
+// Stopping a campaign or retiring a screen doesn't change what was due before then.
+pub proof fn ending_keeps_the_past(
+  campaign: Campaign,
+  screen: Screen,
+  local_zone: Zone,
+  now: Moment,
+  from: Int,
+  until: Int,
+) {
+  require until <= now.seconds()
+  claim if campaign.stopped_at is none {
+    seconds_due(Campaign { ..campaign, stopped_at: now }, screen, local_zone, from, until)
+      == seconds_due(campaign, screen, local_zone, from, until)
+  }
+
+  claim if screen.retired_at is none {
+    seconds_due(campaign, Screen { ..screen, retired_at: now }, local_zone, from, until)
+      == seconds_due(campaign, screen, local_zone, from, until)
+  }
+
+  decreases until - from
+
+  if from < until {
+    ending_keeps_the_past(campaign, screen, local_zone, now, from, until - 1)
+  }
 }
 
 // `from` is 0 for all that has been promised.
@@ -21,6 +82,10 @@ pub fn promised(
   from: Int,
   until: Int,
 ) -> Size {
+  claim result
+    == seconds_due(campaign, screen, local_zone, from, until) * campaign.terms.share_percent.units
+      / 10_000
+
   airtime(campaign, screen, local_zone, from, until) * campaign.terms.share_percent.units
     / whole_share
 }

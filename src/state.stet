@@ -221,17 +221,25 @@ pub State is saved_state.Stored {
       was is none or was?.time_zone == now?.time_zone
     })
 
-    tx.guard_rule("a store keeps its time zone", zone_is_fixed)
+    kept_zone = tx.keeps_rule("a store keeps its time zone", zone_is_fixed)
+    proved require kept_zone
 
+    // A promise runs between these times, so none of them may be backdated.
     service_is_fixed = screens.all_changes(before.screens, (_, was, now) => {
-      old_screen = was else return true
       screen = now else return false
+      old_screen = was else return screen.added_at == tx.now and screen.retired_at is none
       old_screen.retired_at is none
+        and (screen.retired_at is none or screen.retired_at == tx.now)
         and screen.store == old_screen.store
         and screen.added_at == old_screen.added_at
+        and screen.loop_seconds == old_screen.loop_seconds
     })
 
-    tx.guard_rule("a screen's time in its store is never rewritten", service_is_fixed)
+    kept_service = tx.keeps_rule(
+      "a screen keeps its loop length, and its time in its store is never rewritten",
+      service_is_fixed,
+    )
+    proved require kept_service
 
     is_marketer = before.may_market(tx.user_id, tx.role)
     by_marketer =
@@ -242,11 +250,13 @@ pub State is saved_state.Stored {
     tx.guard_rule("only a marketer changes a campaign", booked_by_marketer)
 
     only_stopped = campaigns.all_changes(before.campaigns, (_, was, now) => {
-      old_campaign = was else return true
+      old_campaign = was else return now?.booked_at == tx.now and now?.stopped_at is none
       old_campaign.stopped_at is none and now == Campaign { ..old_campaign, stopped_at: tx.now }
     })
 
-    tx.guard_rule("a campaign can be stopped, but not rewritten", only_stopped)
+    kept_terms =
+      tx.keeps_rule("a campaign can be stopped, but not backdated or rewritten", only_stopped)
+    proved require kept_terms
 
     by_manager = notices.all_changes(before.notices, ((store_id, _), _, _) => {
       before.may_manage(tx.user_id, tx.role, store_id)

@@ -18,6 +18,16 @@ fn sample_schedule() -> Schedule {
   Schedule { first_day: Date.from_day_number(0), last_day: Date.from_day_number(9) }
 }
 
+fn sample_screen() -> Screen {
+  Screen {
+    store: "soho",
+    name: "Window",
+    loop_seconds: 60,
+    caller_id: "key:window",
+    added_at: Moment.epoch(),
+  }
+}
+
 fn deliver(edit state: State, screen_id: Str, total: Size, until: Int) {
   state.tallies.put(("spring", screen_id), Tally { delivered: total })
   state.reported_until.put(screen_id, until)
@@ -31,14 +41,7 @@ fn sample_state() -> State {
   state.advertisers.put("fizz", Advertiser { name: "Fizz", categories: ["cola"] })
   state.campaigns.put("spring", sample_campaign())
   deliver(edit state, "window", total: 30, until: 100)
-  state.screens.put("window", Screen {
-    store: "soho",
-    name: "Window",
-    loop_seconds: 60,
-    caller_id: "key:window",
-    added_at: Moment.epoch(),
-  })
-
+  state.screens.put("window", sample_screen())
   state
 }
 
@@ -71,18 +74,52 @@ fn edit_screen(edit state: State, change: fn(edit Screen)) {
 }
 
 test "only an admin changes a screen, and its time in its store is never rewritten" {
-  later = Moment.epoch() + 1h
-  expect is_allowed("admin", state => edit_screen(edit state, screen => screen.retired_at = later))
+  now = Moment.epoch()
+  expect is_allowed("admin", state => edit_screen(edit state, screen => screen.retired_at = now))
+  expect not is_allowed("max", state => edit_screen(edit state, screen => screen.retired_at = now))
+  expect not is_allowed("admin", state => edit_screen(edit state, screen => screen.store = "paris"))
   expect not is_allowed(
-    "max",
-    state => edit_screen(edit state, screen => screen.retired_at = later),
+    "admin",
+    state => edit_screen(edit state, screen => screen.loop_seconds = 90),
+  )
+  expect not is_allowed("admin", state => state.screens.remove("window"))
+
+  other = now + each(-1h, 1h)
+  expect not is_allowed(
+    "admin",
+    state => edit_screen(edit state, screen => screen.added_at = other),
   )
   expect not is_allowed(
     "admin",
-    state => edit_screen(edit state, screen => screen.added_at = later),
+    state => edit_screen(edit state, screen => screen.retired_at = other),
   )
-  expect not is_allowed("admin", state => edit_screen(edit state, screen => screen.store = "paris"))
-  expect not is_allowed("admin", state => state.screens.remove("window"))
+}
+
+test "a new screen or campaign isn't backdated" {
+  door = Screen { ..sample_screen(), caller_id: "key:door", added_at: Moment.epoch() }
+  summer = Campaign { ..sample_campaign(), booked_at: Moment.epoch() }
+  earlier = Moment.epoch() - 1h
+  expect is_allowed("admin", state => state.screens.put("door", door))
+  expect not is_allowed("admin", state => state.screens.put("door", Screen {
+    ..door,
+    added_at: earlier,
+  }))
+
+  expect not is_allowed("admin", state => state.screens.put("door", Screen {
+    ..door,
+    retired_at: earlier,
+  }))
+
+  expect is_allowed("mia", state => state.campaigns.put("summer", summer))
+  expect not is_allowed("mia", state => state.campaigns.put("summer", Campaign {
+    ..summer,
+    booked_at: earlier,
+  }))
+
+  expect not is_allowed("mia", state => state.campaigns.put("summer", Campaign {
+    ..summer,
+    stopped_at: earlier,
+  }))
 }
 
 test "only a marketer changes an advertiser, and nobody removes one" {
