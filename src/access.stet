@@ -8,8 +8,8 @@ import ./state { Screen, State }
 pub const screens_only = http.Options { caller_kinds: ["team_key"] }
 
 // Returns the screen that is calling, and its id.
-pub fn own_screen(state: State, caller: SignedIn<Text>) -> (Text, Screen) {
-  state.screens.find(it => it.caller_id, caller.id) else fail error.new(401, code: "key_revoked")
+pub fn own_screen(state: State, caller_id: Str) -> (Text, Screen) {
+  state.screens.find(it => it.caller_id, caller_id) else fail error.new(401, code: "key_revoked")
 }
 
 // Marketers may look at every store, and managers at their own.

@@ -51,7 +51,7 @@ fn needed_files(state: State, store_id: Str, now: Moment) -> List<NeededFile> {
 fn list(caller: SignedIn<Text>, request: Request) -> Downloads {
   now = Clock.now()
   database.read(request, state => {
-    (id, screen) = access.own_screen(state, caller)
+    (id, screen) = access.own_screen(state, caller.id)
     held = state.files_on(id)
     needed = needed_files(state, screen.store, now)
     hashes = Set<Text>.of(needed.map(file => file.sha256))
@@ -66,8 +66,8 @@ fn list(caller: SignedIn<Text>, request: Request) -> Downloads {
 data Holdings is Json { downloaded: List<Sha256> }
 
 fn confirm(caller: SignedIn<Text>, request: Request, holdings: Holdings) -> Response {
-  database.write(request, caller, (state, _) => {
-    (id, _) = access.own_screen(state, caller)
+  database.write(request, caller, (state, tx) => {
+    (id, _) = access.own_screen(state, tx.user_id)
     state.downloads.put(id, Set<Text>.of(holdings.downloaded))
     http.empty(204)
   })

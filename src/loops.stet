@@ -99,7 +99,7 @@ fn loop_view(state: State, id: Str, screen: Screen, now: Moment, preceding: Prec
 fn poll(caller: SignedIn<Text>, request: Request, handover: Handover) -> LoopView {
   now = Clock.now()
   database.read(request, state => {
-    (id, screen) = access.own_screen(state, caller)
+    (id, screen) = access.own_screen(state, caller.id)
     loop_view(state, id, screen, now, handover.preceding(state))
   })
 }

@@ -6,12 +6,8 @@ import server/http { Request, Response, SignedIn }
 import server/verbs { Verbs }
 import ./access
 import ./ledger
-import ./state { database, Screen, State }
+import ./state { clock_slack, database, Screen, State }
 import ./timeline { Seconds }
-
-// A screen's clock may be this far ahead. Without a limit, one wrong date would move its reports
-// past every real play.
-const clock_slack = 60
 
 pub fn add_routes(edit router: http.Router<Text>) {
   router.with(http.Options { ..access.screens_only, max_body: 1 << 20 }, group => {
@@ -44,6 +40,38 @@ fn count_play(
   play: Play,
   now: Moment,
 ) -> Receipt {
+  spec key = (play.campaign, screen_id)
+  spec ended = play.started_at.seconds() + play.seconds
+  spec unreported = max(play.started_at.seconds(), (old state).reports_reach(screen_id))
+
+  // A play that could have happened gets each of its seconds that was due and not yet reported.
+  claim result.counted_seconds
+    == if (old state).campaigns.row(play.campaign) is some(booked)
+        and play.seconds <= booked.terms.seconds
+        and ended <= now.seconds() + 60 {
+          ledger.seconds_due(booked, screen, local_zone, unreported, ended)
+        } else {
+          0
+        }
+
+  claim (result.outcome is :counted) == (result.counted_seconds > 0)
+  claim if result.outcome is :counted {
+    state.tallies.row(key) is some(saved)
+      and saved.delivered
+        == (old state).tally(play.campaign, screen_id).delivered + result.counted_seconds
+      and saved.last_ended == ended
+      and state.reported_until.row(screen_id) == some(ended)
+      and state.tallies.differs_only_at(old state.tallies, key)
+      and state.reported_until.differs_only_at(old state.reported_until, screen_id)
+      and identical(state, State {
+        ..old state,
+        tallies: state.tallies,
+        reported_until: state.reported_until,
+      })
+  } else {
+    identical(state, old state)
+  }
+
   campaign = state.campaigns.get(play.campaign) else return Receipt { outcome: :unknown_campaign }
   if play.seconds > campaign.terms.seconds { return Receipt { outcome: :longer_than_clip } }
 
@@ -63,16 +91,62 @@ fn count_play(
   Receipt { outcome: :counted, counted_seconds: seconds }
 }
 
+// What counting some of a screen's plays may change: its own tallies grow, by no more in all than
+// the time that it has newly reported.
+spec fn counts_only_new_time(
+  before: State,
+  after: State,
+  screen_id: Str,
+  screen: Screen,
+  now: Moment,
+) -> Bool {
+  (reached, reach) = (before.reports_reach(screen_id), after.reports_reach(screen_id))
+  identical(after, State { ..before, tallies: after.tallies, reported_until: after.reported_until })
+    and after.reported_until.differs_only_at(before.reported_until, screen_id)
+    and (after.reported_until.row(screen_id) == before.reported_until.row(screen_id)
+      or (after.reported_until.row(screen_id) is not none
+        and reached <= reach <= now.seconds() + 60))
+    and after.tallies.sum_change(before.tallies, tally => tally.delivered) is some(growth)
+    and growth <= max(reach - max(reached, screen.added_at.seconds()), 0)
+    and every key: (Text, Text) {
+      if key.1 == screen_id {
+        (after.tallies.row(key)?.delivered else 0) >= (before.tallies.row(key)?.delivered else 0)
+      } else {
+        after.tallies.row(key) == before.tallies.row(key)
+      }
+    }
+}
+
+// Counts the plays in this order, and returns their receipts in the order of `plays`.
+fn count_plays(
+  edit state: State,
+  screen_id: Str,
+  screen: Screen,
+  plays: [Play],
+  order: [Int],
+  now: Moment,
+) -> List<Receipt> {
+  claim counts_only_new_time(old state, state, screen_id, screen, now)
+
+  local_zone = state.zone_of(screen.store)
+  var receipts = List<(Int, Receipt)>()
+  for at in order {
+    invariant counts_only_new_time(old state, state, screen_id, screen, now)
+
+    receipts.push((at, count_play(edit state, screen_id, screen, local_zone, plays[at], now)))
+  }
+
+  receipts.sort_by(((at, _)) => at)
+  receipts.map(((_, receipt)) => receipt)
+}
+
 fn report(caller: SignedIn<Text>, request: Request, sent: Report) -> Response {
   oldest_first =
     List.filled_by(sent.plays.size, at => at).sorted_by(at => sent.plays[at].started_at)
   database.write(request, caller, (state, tx) => {
-    (id, screen) = access.own_screen(state, caller)
-    local_zone = state.zone_of(screen.store)
-    var receipts = oldest_first.map(
-      at => (at, count_play(edit state, id, screen, local_zone, sent.plays[at], tx.now))
-    )
-    receipts.sort_by(((at, _)) => at)
-    http.json_of(200, Receipts { plays: receipts.map(((_, receipt)) => receipt) })
+    (id, screen) = access.own_screen(state, tx.user_id)
+    http.json_of(200, Receipts {
+      plays: count_plays(edit state, id, screen, sent.plays, oldest_first, tx.now),
+    })
   })
 }

@@ -1,7 +1,8 @@
 import tasks
 import server/scenarios { hour, Reply, wait }
 import ./scenes {
-  add_advertiser, add_screen, add_store, Booking, log_in, play, report_plays, with_server,
+  add_advertiser, add_screen, add_store, Booking, log_in, play, report_plays, wait_until,
+  with_server,
 }
 
 // Shows a reply as "counted 15, already_reported 0".
@@ -63,5 +64,50 @@ test "when a report is sent three times at once, one counts" with scenarios {
     ])))
     expect replies.map(outcomes).sorted()
       == ["already_reported 0", "already_reported 0", "counted 15"]
+  })
+}
+
+type Which = Int where 0 <= it <= 1
+type Start = Int where 0 <= it <= 150
+type Played = Int where 1 <= it <= 15
+data Drawn { campaign: Which, start: Start, seconds: Played }
+type Batch = List<Drawn> where it.size <= 6
+
+// Seconds are counted from 10:00. The screen is added at 30, and the second campaign's hours end
+// at 120.
+test "however reports overlap or repeat, each second is delivered once at most" (
+  batches: [Batch; 4],
+) with scenarios {
+  with_server(() => {
+    (admin, store) = (log_in("admin"), add_store("UTC"))
+    booking = Booking { advertiser: add_advertiser(admin, "cola") }
+    ids = [booking.book(admin), Booking { ..booking, until: "10:02" }.book(admin)]
+    wait_until("10:00:30")
+    (_, screen) = add_screen(store, 60)
+    wait_until("10:05:00")
+
+    var owners = Map<Int, Which>(), reached = 0
+    for batch in batches[..] + batches {
+      sent = batch.map(each => {
+        at = "10:{(each.start / 60).zero_pad(2)}:{(each.start % 60).zero_pad(2)}"
+        play(ids[each.campaign], at, each.seconds)
+      })
+
+      expect report_plays(screen, sent).status() == 200
+      for each in batch.sorted_by(each => each.start) {
+        end = each.start + each.seconds
+        for second in max(each.start, max(reached, 30))..end {
+          if each.campaign == 1 and second >= 120 { continue }
+          expect not owners.has(second)
+          owners[second] = each.campaign
+          reached = end
+        }
+      }
+
+      for number, id in ids {
+        expect admin.get("/campaigns/{id}/report").int_at("delivered_seconds")
+          == owners.count((_, owner) => owner == number)
+      }
+    }
   })
 }

@@ -111,7 +111,7 @@ fn retire(admin: Staff<Text>, request: Request, id: Str) -> Response {
 
 fn show_self(caller: SignedIn<Text>, request: Request) -> ScreenView {
   database.read(request, state => {
-    (id, screen) = access.own_screen(state, caller)
+    (id, screen) = access.own_screen(state, caller.id)
     view(id, screen)
   })
 }

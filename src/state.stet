@@ -13,6 +13,10 @@ import ./timeline { Gap, Seconds }
 
 pub const admin_role = 1
 
+// A screen's clock may be this far ahead. Without a limit, one wrong date would move its reports
+// past every real play.
+pub const clock_slack = 60
+
 pub type Name = Text where 1 <= it.char_count() <= 200
 pub type ZoneName = Text where tzdata.load(it) is not none, "must be a name such as Europe/Paris"
 
@@ -264,20 +268,38 @@ pub State is saved_state.Stored {
 
     tx.guard_rule("only a store's managers change its notices", by_manager)
 
-    own_screen = before.screens.find(it => it.caller_id, tx.user_id)?.0
+    own = before.screens.find(it => it.caller_id, tx.user_id)
+    own_screen = own?.0
     by_screen = downloads.all_changes(before.downloads, (id, _, _) => own_screen == id)
       and reported_until.all_changes(before.reported_until, (id, _, _) => own_screen == id)
       and tallies.all_changes(before.tallies, ((_, id), _, _) => own_screen == id)
-    tx.guard_rule("a screen speaks only for itself", by_screen)
+    kept_own = tx.keeps_rule("a screen speaks only for itself", by_screen)
+    proved require kept_own
 
     only_grows = tallies.all_changes(before.tallies, (_, was, now) => {
       (now?.delivered else 0) >= (was?.delivered else 0)
     })
 
-    tx.guard_rule("delivered seconds are never taken back", only_grows)
+    kept_delivered = tx.keeps_rule("delivered seconds are never taken back", only_grows)
+    proved require kept_delivered
 
-    fits_in_new_time = tallies.total_change(before.tallies, tally => tally.delivered)
-      <= reported_until.total_change(before.reported_until, instant => instant)
-    tx.guard_rule("seconds are delivered only in time that wasn't yet reported", fits_in_new_time)
+    moves_on = reported_until.all_changes(before.reported_until, (id, _, now) => {
+      now is some(reach) and before.reports_reach(id) <= reach <= tx.now.seconds() + clock_slack
+    })
+
+    kept_reach = tx.keeps_rule("a screen's reports never go back, or into the future", moves_on)
+    proved require kept_reach
+
+    // Before a screen's first report, all of its time since it was added is still to be reported.
+    new_time = if own is some((id, screen)) {
+      max(after.reports_reach(id) - max(before.reports_reach(id), screen.added_at.seconds()), 0)
+    } else {
+      0
+    }
+
+    fits_in_new_time = tallies.total_change(before.tallies, tally => tally.delivered) <= new_time
+    kept_new_time =
+      tx.keeps_rule("seconds are delivered only in time that wasn't yet reported", fits_in_new_time)
+    proved require kept_new_time
   }
 }

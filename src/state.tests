@@ -1,6 +1,9 @@
 // These tests break each rule in `State.rules` on purpose. The routes never do, so nothing else
 // would notice if a rule were weakened or removed.
 
+// When each change is made.
+const present = Moment.from_seconds(1_000)
+
 fn sample_campaign() -> Campaign {
   terms = Terms {
     name: "Spring",
@@ -42,6 +45,12 @@ fn sample_state() -> State {
   state.campaigns.put("spring", sample_campaign())
   deliver(edit state, "window", total: 30, until: 100)
   state.screens.put("window", sample_screen())
+  state.screens.put("till", Screen {
+    ..sample_screen(),
+    caller_id: "key:till",
+    added_at: Moment.from_seconds(500),
+  })
+
   state
 }
 
@@ -49,7 +58,7 @@ fn sample_state() -> State {
 fn is_allowed(user_id: Str, make_edit: fn(edit State)) -> Bool {
   before = sample_state()
   role = if user_id == "admin" { admin_role } else { 0 }
-  var after = copy before, tx = saved_state.fake_tx(user_id, Moment.epoch(), role)
+  var after = copy before, tx = saved_state.fake_tx(user_id, present, role)
   make_edit(edit after)
   saved_state.run_rules(before, after, edit tx)
   tx.broken_rule is none
@@ -74,9 +83,14 @@ fn edit_screen(edit state: State, change: fn(edit Screen)) {
 }
 
 test "only an admin changes a screen, and its time in its store is never rewritten" {
-  now = Moment.epoch()
-  expect is_allowed("admin", state => edit_screen(edit state, screen => screen.retired_at = now))
-  expect not is_allowed("max", state => edit_screen(edit state, screen => screen.retired_at = now))
+  expect is_allowed(
+    "admin",
+    state => edit_screen(edit state, screen => screen.retired_at = present),
+  )
+  expect not is_allowed(
+    "max",
+    state => edit_screen(edit state, screen => screen.retired_at = present),
+  )
   expect not is_allowed("admin", state => edit_screen(edit state, screen => screen.store = "paris"))
   expect not is_allowed(
     "admin",
@@ -84,7 +98,7 @@ test "only an admin changes a screen, and its time in its store is never rewritt
   )
   expect not is_allowed("admin", state => state.screens.remove("window"))
 
-  other = now + each(-1h, 1h)
+  other = present + each(-1h, 1h)
   expect not is_allowed(
     "admin",
     state => edit_screen(edit state, screen => screen.added_at = other),
@@ -96,9 +110,9 @@ test "only an admin changes a screen, and its time in its store is never rewritt
 }
 
 test "a new screen or campaign isn't backdated" {
-  door = Screen { ..sample_screen(), caller_id: "key:door", added_at: Moment.epoch() }
-  summer = Campaign { ..sample_campaign(), booked_at: Moment.epoch() }
-  earlier = Moment.epoch() - 1h
+  door = Screen { ..sample_screen(), caller_id: "key:door", added_at: present }
+  summer = Campaign { ..sample_campaign(), booked_at: present }
+  earlier = present - 1h
   expect is_allowed("admin", state => state.screens.put("door", door))
   expect not is_allowed("admin", state => state.screens.put("door", Screen {
     ..door,
@@ -130,8 +144,8 @@ test "only a marketer changes an advertiser, and nobody removes one" {
 }
 
 test "only a marketer changes a campaign, and only by stopping it now" {
-  stopped = Campaign { ..sample_campaign(), stopped_at: Moment.epoch() }
-  backdated = Campaign { ..stopped, stopped_at: Moment.epoch() - 1h }
+  stopped = Campaign { ..sample_campaign(), stopped_at: present }
+  backdated = Campaign { ..stopped, stopped_at: present - 1h }
   smaller = Campaign { ..stopped, terms: Terms { ..stopped.terms, share_percent: 5 } }
   expect is_allowed("mia", state => state.campaigns.put("spring", stopped))
   expect not is_allowed("max", state => state.campaigns.put("spring", stopped))
@@ -161,4 +175,17 @@ test "a screen adds to its own tallies, and by no more than the time that it new
   expect not is_allowed("key:window", state => deliver(edit state, "window", total: 29, until: 115))
   expect not is_allowed("key:window", state => deliver(edit state, "door", total: 15, until: 115))
   expect not is_allowed("admin", state => deliver(edit state, "window", total: 45, until: 115))
+}
+
+test "a screen's first report covers only the time since it was added" {
+  expect is_allowed("key:till", state => deliver(edit state, "till", total: 15, until: 515))
+  expect not is_allowed("key:till", state => deliver(edit state, "till", total: 16, until: 515))
+  expect not is_allowed("key:till", state => deliver(edit state, "till", total: 1, until: 499))
+}
+
+test "a screen's reports are never forgotten, and reach at most a minute ahead" {
+  expect is_allowed("key:window", state => state.reported_until.put("window", 1_060))
+  expect not is_allowed("key:window", state => state.reported_until.put("window", 1_061))
+  expect not is_allowed("key:window", state => state.reported_until.remove("window"))
+  expect not is_allowed("key:window", state => state.tallies.remove(("spring", "window")))
 }
