@@ -1,6 +1,6 @@
 // Composes one loop for one screen. It decides which play is added next, until nothing more is
 // wanted or fits.
-import ./arrangement { busy_seconds, Packing }
+import ./arrangement { Packing }
 import ./timeline {
   Brand, Cue, has_each_campaign_once, is_sound, Item, keeps_rivals_apart, keeps_spacing,
   keeps_times, Seconds, Slot, Stage,
@@ -65,19 +65,22 @@ fn Candidate.turn(self, is_reserved: Bool, length: Seconds, plays: Int) -> Turn?
   (Int(if is_reserved { Tier.reserved_notice } else { Tier.extra_notice }), 0.0, 0.0)
 }
 
-// Returns the plays that fit, and whether that's all that were wanted.
-fn fill(stage: Stage, candidates: [Candidate], packing: Packing) -> (List<Cue>, Bool) {
-  claim is_sound(stage, result.0)
+// The plays that fit, their seconds in each tier, and whether that's all that were wanted.
+data Filled { cues: List<Cue>, tier_seconds: List<Int>, has_all: Bool }
+
+fn fill(stage: Stage, candidates: [Candidate], packing: Packing) -> Filled {
+  claim is_sound(stage, result.cues)
 
   reserved = reserve_notices(candidates, stage.length)
   var plays = List.filled(candidates.size, 0)
   var turns =
     List.filled_by(candidates.size, at => candidates[at].turn(reserved.has(at), stage.length, 0))
-  var cues = List<Cue>(), has_all = true
-  while next_turn(turns) is some(at) {
+  var cues = List<Cue>(), tier_seconds = List.filled(Tier.all.size, 0), has_all = true
+  while next_turn(turns) is some((at, (tier, _, _))) {
     if arrangement.with_play(stage, cues, at, packing) is some(more) {
       cues = more
       plays[at] += 1
+      tier_seconds[tier] += candidates[at].item.seconds
       turns[at] = candidates[at].turn(reserved.has(at), stage.length, plays[at])
     } else {
       turns[at] = none
@@ -85,17 +88,17 @@ fn fill(stage: Stage, candidates: [Candidate], packing: Packing) -> (List<Cue>, 
     }
   }
 
-  (cues, has_all)
+  Filled { cues, tier_seconds, has_all }
 }
 
-fn next_turn(turns: [Turn?]) -> Size? {
+fn next_turn(turns: [Turn?]) -> (Size, Turn)? {
   var best: (Size, Turn)? = none
   for at, turn in turns {
     key = turn else continue
     if best is none or (best is some((_, lowest)) and key < lowest) { best = (at, key) }
   }
 
-  best?.0
+  best
 }
 
 // `downloaded` has the hashes that the screen has confirmed, and `follows` has the advertisers who
@@ -128,12 +131,12 @@ pub fn compose(
 
   playable = candidates.filter(each => each.item.file.map(hash => downloaded.has(hash)) else true)
   stage = Stage(playable.map(each => each.item), length, follows)
-  (spread, has_all) = fill(stage, playable, :spread)
-  var cues = spread
-  if not has_all {
-    (tight, _) = fill(stage, playable, :tight)
-    if busy_seconds(tight) > busy_seconds(cues) { cues = tight }
+  var best = fill(stage, playable, :spread)
+  if not best.has_all {
+    // The tiers are compared in order, since a fuller loop may have given up a share for make-up.
+    tight = fill(stage, playable, :tight)
+    if tight.tier_seconds > best.tier_seconds { best = tight }
   }
 
-  stage.slots(arrangement.spread_out(stage, cues))
+  stage.slots(arrangement.spread_out(stage, best.cues))
 }

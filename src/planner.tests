@@ -188,3 +188,128 @@ test "when there are more campaigns than plays in an hour, they all get their tu
   campaigns = List.filled_by(20, at => ad("{at}", "{at}", 600, 100, 0))
   expect long_run(600, campaigns) == List.filled(20, 5)
 }
+
+type Behind = Int where -50 <= it <= 400
+type Part = Int where 1 <= it <= 40
+type LongLoop = Int where 30 <= it <= 400
+
+data Owed { advertiser: Small, seconds: Short, percent: Part, min_gap: Short?, behind: Behind }
+
+// Adds whole plays until they cover the share.
+fn Owed.usual_plays(self, length: Int) -> Int {
+  var plays = 0
+  while 100 * plays * @seconds < length * @percent { plays += 1 }
+  plays
+}
+
+fn Owed.seconds_owed(self, length: Int) -> Int { length * @percent / 100 + @behind }
+
+// It stops early once it has had all that it's owed.
+fn Owed.share_plays(self, length: Int) -> Int {
+  var plays = 0
+  while plays < @usual_plays(length) and plays * @seconds < @seconds_owed(length) { plays += 1 }
+  plays
+}
+
+// Then it gets the plays that its shortfall pays for in full, up to twice the usual number.
+fn Owed.all_plays(self, length: Int) -> Int {
+  var plays = @share_plays(length)
+  while plays < 2 * @usual_plays(length) and (plays + 1) * @seconds <= @seconds_owed(length) {
+    plays += 1
+  }
+
+  plays
+}
+
+fn Owed.candidate(self, number: Int, length: Int) -> Candidate {
+  var candidate = ad("{number}", "", @seconds, @percent, length, @behind)
+  candidate.item.brand = brand(@advertiser)
+  candidate.item.min_gap = @min_gap else 0
+  candidate
+}
+
+fn plays_of(owed: [Owed], length: Seconds) -> List<Int> {
+  slots = with_all_files(length, List.filled_by(owed.size, at => owed[at].candidate(at, length)))
+  List.filled_by(owed.size, at => slots.count(slot => name_of(slot) == "{at}"))
+}
+
+type Few = List<Owed> where 1 <= it.size <= 5
+
+test "with room to spare, each campaign gets its share and its make-up, and no more" (
+  length: LongLoop,
+  owed: Few,
+) {
+  (plays, wanted) = (plays_of(owed, length), owed.map(each => each.all_plays(length)))
+  for at in 0..owed.size { expect plays[at] <= wanted[at] }
+
+  needed = owed.sum(each => each.all_plays(length) * (each.seconds + max(each.min_gap else 0, 2)))
+  if needed <= length { expect plays == wanted }
+}
+
+test "alone, a campaign gets all that it's owed and that its gap has room for" (
+  length: LongLoop,
+  owed: Owed,
+) {
+  room = length / (owed.seconds + (owed.min_gap else 0))
+  expect plays_of([owed], length) == [min(owed.all_plays(length), room)]
+}
+
+test "without rivals or gaps, a play is left out only if it doesn't fit, and shares come first" (
+  length: LongLoop,
+  drawn: Few,
+) {
+  owed = drawn.map(each => Owed { ..each, advertiser: 0, min_gap: none })
+  plays = plays_of(owed, length)
+  var busy = 0, busy_with_shares = 0
+  for at, each in owed {
+    busy += plays[at] * each.seconds
+    busy_with_shares += min(plays[at], each.share_plays(length)) * each.seconds
+  }
+
+  for at, each in owed {
+    if plays[at] < each.all_plays(length) { expect busy + each.seconds > length }
+    if plays[at] < each.share_plays(length) { expect busy_with_shares + each.seconds > length }
+  }
+}
+
+// Returns the seconds that count toward shares, when each campaign is this far behind. A
+// shortfall also breaks ties for who goes first, which can change what a greedy search fits. So
+// each is given a different prime as this hour's promise, and there are no ties.
+fn share_seconds(owed: [Owed], length: Seconds, behind: fn(Owed) -> Int) -> Int {
+  candidates = List.filled_by(owed.size, at => {
+    candidate = owed[at].candidate(at, length)
+    demand = Demand {
+      share: owed[at].percent * 100,
+      total: Progress {
+        promised: owed[at].usual_plays(length) * owed[at].seconds + behind(owed[at]),
+        delivered: 0,
+      },
+      this_hour: Progress { promised: [1_009, 1_013, 1_019, 1_021, 1_031][at], delivered: 1 },
+    }
+
+    Candidate { ..candidate, demand }
+  })
+
+  slots = with_all_files(length, candidates)
+  List
+    .filled_by(
+      owed.size,
+      at => min(seconds_of(slots, "{at}"), owed[at].usual_plays(length) * owed[at].seconds),
+    )
+    .sum()
+}
+
+test "making up shortfalls takes no seconds from shares" (length: LongLoop, owed: Few) {
+  expect share_seconds(owed, length, each => each.behind.abs())
+    == share_seconds(owed, length, _ => 0)
+}
+
+test "a tighter order isn't chosen if it trades a share for make-up" {
+  owed = [
+    Owed { advertiser: 0, seconds: 1, percent: 31, min_gap: none, behind: 8 },
+    Owed { advertiser: 3, seconds: 1, percent: 30, min_gap: none, behind: 13 },
+    Owed { advertiser: 1, seconds: 2, percent: 19, min_gap: none, behind: 0 },
+  ]
+
+  expect plays_of(owed, 100)[2] == 10
+}
