@@ -52,6 +52,7 @@ data Poll {
 fn Poll.time_left(self, when: Schedule) -> Int {
   claim 0 <= result <= longest_offline
   claim when.stays_on_air(@local_zone, @now, @now + result)
+  claim result == longest_offline or not when.is_on_air(@local_zone, @now + result)
 
   when.on_air_until(@local_zone, @now, @now + longest_offline) - @now
 }
@@ -75,6 +76,17 @@ fn Poll.for_campaign(self, state: State, id: Str, campaign: Campaign) -> Candida
     candidate.item.source is :campaign(source)
       and source == id
       and @is_as_saved(state, candidate.item)
+  }
+
+  // If its clip would be over in time, it asks for what it's promised by the end of the new loop.
+  claim (result is not none)
+    == campaign.terms.schedule.stays_on_air(@local_zone, @now, @now + campaign.terms.seconds)
+  claim if result is some(candidate) {
+    due = ledger.seconds_due(campaign, @screen, @local_zone, 0, @now + @screen.loop_seconds)
+    candidate.demand is some(asked)
+      and asked.share == campaign.terms.share_percent.units
+      and asked.total.promised == due * asked.share / 10_000
+      and asked.total.delivered == (state.tallies.row((id, @screen_id))?.delivered else 0)
   }
 
   terms = campaign.terms

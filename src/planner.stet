@@ -29,8 +29,20 @@ const notice_percent = 25
 // push an old one off it, since a day's loss is a small part of the old one's total.
 type Turn = (Int, F64, F64)
 
+spec fn Demand.is_met_by(self, seconds: Int, length: Int) -> Bool {
+  10_000 * seconds >= @share * length
+}
+
 // Returns the turn of a campaign's next play in this loop, or none if it has enough.
-fn Demand.turn(self, seconds: Seconds, length: Seconds, plays: Int) -> Turn? {
+fn Demand.turn(self, seconds: Seconds, length: Seconds, plays: Size) -> Turn? {
+  spec missing = @total.promised - @total.delivered - plays * seconds
+  spec is_share = missing > 0 and not @is_met_by(plays * seconds, length)
+  spec is_make_up = missing >= seconds and not @is_met_by(plays / 2 * seconds, length)
+  claim (result is not none) == (is_share or is_make_up)
+  claim if result is some(turn) {
+    turn.0 == Int(if is_share { Tier.share } else { Tier.make_up })
+  }
+
   usual_plays = (@share * length).ceil_div(whole_share * seconds)
   planned = plays * seconds
   owed = @total.promised - @total.delivered - planned
@@ -59,7 +71,7 @@ fn reserve_notices(candidates: [Candidate], length: Seconds) -> Set<Int> {
   reserved
 }
 
-fn Candidate.turn(self, is_reserved: Bool, length: Seconds, plays: Int) -> Turn? {
+fn Candidate.turn(self, is_reserved: Bool, length: Seconds, plays: Size) -> Turn? {
   if @demand is some(demand) { return demand.turn(@item.seconds, length, plays) }
   if plays > 0 { return none }
   (Int(if is_reserved { Tier.reserved_notice } else { Tier.extra_notice }), 0.0, 0.0)
@@ -72,7 +84,7 @@ fn fill(stage: Stage, candidates: [Candidate], packing: Packing) -> Filled {
   claim is_sound(stage, result.cues)
 
   reserved = reserve_notices(candidates, stage.length)
-  var plays = List.filled(candidates.size, 0)
+  var plays = List.filled(candidates.size, Size(0))
   var turns =
     List.filled_by(candidates.size, at => candidates[at].turn(reserved.has(at), stage.length, 0))
   var cues = List<Cue>(), tier_seconds = List.filled(Tier.all.size, 0), has_all = true

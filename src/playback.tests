@@ -106,7 +106,7 @@ fn Booked.promised(self, by: Int) -> Int {
 }
 
 data Shop {
-  length: Length,
+  length: Int,
   categories: [[Category; 2]; 4],
   campaigns: List<Booked>,
   notice_span: (Int, Int),
@@ -269,6 +269,46 @@ test "loop after loop, what a screen plays breaks no rule, and is what the repor
       report = admin.get("/campaigns/{each.id}/report")
       expect report.int_at("delivered_seconds") == each.played
       expect report.int_at("promised_seconds") == each.promised(by: shop.now)
+    }
+  })
+}
+
+type SmallShare = Int where 1 <= it <= 8
+type Clip = Int where 3 <= it <= 20
+type Passes = Int where 0 <= it <= 4
+
+// Twice these shares fit in the loop with their breaks, so each pass makes up for one that was
+// missed.
+test "after any outage, every campaign is soon within a clip of its promise, and stays there" (
+  clips: [(Brand, Clip, SmallShare); 3],
+  missed: Passes,
+) with scenarios {
+  set_time_limit(120s)
+  with_server(() => {
+    (admin, here) = (log_in("admin"), add_store("Pacific/Kiritimati"))
+    (_, screen) = add_screen(here, 300)
+    categories: [[Category; 2]; 4] = [[:cola, :tea]; 4]
+    advertisers = categories.map(each => created(admin.post("/advertisers", advertiser_body(each))))
+    confirm_files(screen, ["0", "1", "2"])
+
+    wait_until("09:57:00")
+    campaigns = List.filled_by(clips.size, at => {
+      (brand, seconds, share) = clips[at]
+      drawn = Drawn { brand, seconds, share, gap: none, when: :all_month, stores: :everywhere }
+      Booked { id: drawn.booking(advertisers[brand], at, here, here).book(admin), drawn }
+    })
+
+    var shop = Shop { length: 300, categories, campaigns, notice_span: (0, 0) }
+    shop.now += missed * shop.length
+    for pass in 1..=missed + 3 {
+      wait_for(Moment.from_seconds(shop.now))
+      shop.report(screen)
+      shop.play(json.decode<Loop>(screen.get("/screen/loop").body))
+      for each in shop.campaigns {
+        shortfall = each.promised(by: shop.now) - each.played
+        expect shortfall > -each.drawn.seconds
+        if pass >= missed { expect shortfall < each.drawn.seconds }
+      }
     }
   })
 }
