@@ -189,11 +189,22 @@ pub fn State.zone_of(self, store_id: Str) -> Zone {
 pub fn State.files_on(self, screen_id: Str) -> Set<Text> { @downloads.get(screen_id) else Set() }
 
 pub fn State.tally(self, campaign_id: Str, screen_id: Str) -> Tally {
+  claim result
+    == if @tallies.row((campaign_id, screen_id)) is some(saved) {
+      saved
+    } else {
+      Tally { delivered: 0, in_last_hour: 0, last_ended: 0 }
+    }
+
   @tallies.get((campaign_id, screen_id)) else Tally {}
 }
 
 // Returns the instant up to which a screen's time has been accounted for.
-pub fn State.reports_reach(self, screen_id: Str) -> Int { @reported_until.get(screen_id) else 0 }
+pub fn State.reports_reach(self, screen_id: Str) -> Int {
+  claim result == (@reported_until.row(screen_id) else 0)
+
+  @reported_until.get(screen_id) else 0
+}
 
 pub const database = saved_state.Database<State>.new()
 
