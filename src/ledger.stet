@@ -96,6 +96,9 @@ pub fn hour_start(instant: Int) -> Int { instant - instant.floor_mod(3_600) }
 // the same hour of the clock as the last one did.
 pub data Tally { delivered: Size = 0, in_last_hour: Size = 0, last_ended: Int = 0 }
 
+// A proof follows a table's total more easily by a function's name than by a closure.
+pub fn delivered(tally: Tally) -> Int { tally.delivered }
+
 pub fn Tally.in_hour_of(self, instant: Int) -> Size {
   if hour_start(@last_ended) == hour_start(instant) { @in_last_hour } else { 0 }
 }

@@ -4,7 +4,7 @@ import zone { Zone }
 import ./ledger
 import ./planner { Candidate, Demand, Progress }
 import ./schedule { day_seconds, Schedule }
-import ./state { Campaign, Screen, State }
+import ./state { Campaign, Notice, Screen, State }
 import ./timeline {
   Brand, can_follow, clash, Gap, has_each_campaign_once, Item, keeps_rivals_apart, keeps_spacing,
   keeps_times, Slot,
@@ -144,27 +144,38 @@ fn Poll.campaigns(self, state: State, now: Moment) -> List<Candidate> {
   candidates
 }
 
+fn Poll.for_notice(self, state: State, id: Str, notice: Notice) -> Candidate? {
+  proved require state.notices.row((@screen.store, id)) == some(notice)
+  claim if result is some(candidate) {
+    candidate.item.source is :notice(_, _) and @is_as_saved(state, candidate.item)
+  }
+
+  lasts = @time_left(notice.schedule)
+  if lasts < notice.seconds { return none }
+  Candidate {
+    item: Item {
+      source: :notice(id, notice.text),
+      seconds: notice.seconds,
+      file: notice.file?.sha256,
+      lasts,
+    },
+  }
+}
+
 // The notices are shuffled, so that each gets its turns when they don't all fit.
 fn Poll.notices(self, state: State) -> List<Candidate> {
   claim every each in result {
     each.item.source is :notice(_, _) and @is_as_saved(state, each.item)
   }
 
-  var notices = state.notices.all()
-    .under(@screen.store)
-    .to_list()
-    .filter_map((((_, id), notice)) => {
-      lasts = @time_left(notice.schedule)
-      if lasts < notice.seconds { return none }
-      Candidate {
-        item: Item {
-          source: :notice(id, notice.text),
-          seconds: notice.seconds,
-          file: notice.file?.sha256,
-          lasts,
-        },
-      }
-    })
+  var notices = List<Candidate>()
+  for ((_, id), notice) in state.notices.all().under(@screen.store).to_list() {
+    invariant every each in notices {
+      each.item.source is :notice(_, _) and @is_as_saved(state, each.item)
+    }
+
+    if @for_notice(state, id, notice) is some(candidate) { notices.push(candidate) }
+  }
 
   var rng = random.new(u64.wrap(@now))
   rng.shuffle(edit notices)

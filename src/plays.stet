@@ -106,7 +106,7 @@ spec fn counts_only_new_time(
     and (after.reported_until.row(screen_id) == before.reported_until.row(screen_id)
       or (after.reported_until.row(screen_id) is not none
         and reached <= reach <= now.seconds() + 60))
-    and after.tallies.sum_change(before.tallies, tally => tally.delivered) is some(growth)
+    and after.tallies.sum_change(before.tallies, ledger.delivered) is some(growth)
     and growth <= max(reach - max(reached, screen.added_at.seconds()), 0)
     and every key: (Text, Text) {
       if key.1 == screen_id {

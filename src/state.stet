@@ -206,6 +206,13 @@ pub fn State.reports_reach(self, screen_id: Str) -> Int {
   @reported_until.get(screen_id) else 0
 }
 
+// Returns how much of a screen's time has been accounted for since `before`. For its first report,
+// that starts when it was added.
+pub fn State.newly_reported(self, before: State, screen_id: Str, screen: Screen) -> Int {
+  from = max(before.reports_reach(screen_id), screen.added_at.seconds())
+  max(@reports_reach(screen_id), from) - from
+}
+
 pub const database = saved_state.Database<State>.new()
 
 pub State is saved_state.Stored {
@@ -301,14 +308,8 @@ pub State is saved_state.Stored {
     kept_reach = tx.keeps_rule("a screen's reports never go back, or into the future", moves_on)
     proved require kept_reach
 
-    // Before a screen's first report, all of its time since it was added is still to be reported.
-    new_time = if own is some((id, screen)) {
-      max(after.reports_reach(id) - max(before.reports_reach(id), screen.added_at.seconds()), 0)
-    } else {
-      0
-    }
-
-    fits_in_new_time = tallies.total_change(before.tallies, tally => tally.delivered) <= new_time
+    new_time = if own is some((id, screen)) { after.newly_reported(before, id, screen) } else { 0 }
+    fits_in_new_time = tallies.total_change(before.tallies, ledger.delivered) <= new_time
     kept_new_time =
       tx.keeps_rule("seconds are delivered only in time that wasn't yet reported", fits_in_new_time)
     proved require kept_new_time
