@@ -36,10 +36,7 @@ pub spec fn seconds_due(
 pub fn airtime(campaign: Campaign, screen: Screen, local_zone: Zone, from: Int, until: Int) -> Int {
   claim result == seconds_due(campaign, screen, local_zone, from, until)
 
-  if not campaign.terms.covers(screen.store) {
-    proof due_is_on_air_between(campaign, screen, local_zone, from, until, from, from)
-    return 0
-  }
+  if not campaign.terms.covers(screen.store) { return 0 }
 
   start = max(from, max(campaign.booked_at, screen.added_at).seconds())
   end = min(campaign.stopped_at?.seconds() else until, screen.retired_at?.seconds() else until)

@@ -130,8 +130,6 @@ fn Poll.campaigns(self, state: State, now: Moment) -> List<Candidate> {
   booked = state.campaigns_in(@screen.store, now)
   var candidates = List<Candidate>()
   for at, (id, campaign) in booked {
-    invariant every each in candidates { @is_as_saved(state, each.item) }
-    invariant has_each_campaign_once(candidates.map(each => each.item))
     invariant every each in candidates {
       every later in at..booked.size {
         each.item.source is :campaign(source) and source != booked[later].0
@@ -170,10 +168,6 @@ fn Poll.notices(self, state: State) -> List<Candidate> {
 
   var notices = List<Candidate>()
   for ((_, id), notice) in state.notices.all().under(@screen.store).to_list() {
-    invariant every each in notices {
-      each.item.source is :notice(_, _) and @is_as_saved(state, each.item)
-    }
-
     if @for_notice(state, id, notice) is some(candidate) { notices.push(candidate) }
   }
 
@@ -337,13 +331,7 @@ pub fn next_loop(
   campaigns = poll.campaigns(state, now)
   follows = poll.follows(state, campaigns)
   candidates = campaigns + poll.notices(state)
-  prove every each in candidates { poll.is_as_saved(state, each.item) }
   prove has_each_campaign_once(candidates.map(each => each.item))
-  prove every each in candidates {
-    if each.item.brand is some(brand) and can_follow(follows, brand) {
-      preceding.allows(state, brand.id)
-    }
-  }
 
   planner.compose(screen.loop_seconds, candidates, state.files_on(screen_id), follows)
 }

@@ -131,6 +131,7 @@ fn count_plays(
   local_zone = state.zone_of(screen.store)
   var receipts = List<(Int, Receipt)>()
   for at in order {
+    // Each play is counted only after the one before, so their seconds don't overlap.
     invariant counts_only_new_time(old state, state, screen_id, screen, now)
 
     receipts.push((at, count_play(edit state, screen_id, screen, local_zone, plays[at], now)))

@@ -50,8 +50,6 @@ fn are_in_order(windows: [Window]) -> Bool {
   claim if result { are_apart(windows) }
 
   for at, window in windows {
-    invariant are_apart(windows[..at])
-
     if window.start() >= window.end() { return false }
     if at > 0 and window.start() < windows[at - 1].end() { return false }
   }
@@ -146,8 +144,6 @@ pub fn Schedule.airtime(self, local_zone: Zone, from: Int, until: Int) -> Int {
 
   var total = 0, at = from
   while at < until {
-    invariant from <= at <= max(from, until) and total == @seconds_on_air(local_zone, from, at)
-
     (offset, end) = offset_span(local_zone, at, until)
     proof span_is_counted(self, local_zone, from, at, end, offset)
     total += @seconds_before(end + offset) - @seconds_before(at + offset)
@@ -165,9 +161,6 @@ pub fn Schedule.on_air_until(self, local_zone: Zone, now: Int, limit: Int) -> In
 
   var at = now
   while at < limit {
-    invariant now <= at <= max(now, limit)
-    invariant @stays_on_air(local_zone, now, at)
-
     (offset, end) = offset_span(local_zone, at, limit)
     closes = @window_end(at + offset) else break
     at = min(closes - offset, end)

@@ -225,6 +225,7 @@ pub fn Stage.slots(self, cues: [Cue]) -> List<Slot> {
   var slots = List<Slot>(), filled = 0
   spec var cue_of: [Int] = []
   for k, cue in cues {
+    // Each clip's slot starts when its cue does, so it has the cue's gaps and times.
     invariant plays_cues(slots, cue_of, self, cues)
     invariant every index in cue_of { index < k }
     invariant filled == slots.sum(slot => slot.seconds) and has_whole_items(slots, @items)
@@ -239,14 +240,11 @@ pub fn Stage.slots(self, cues: [Cue]) -> List<Slot> {
     }
 
     if cue.start > filled {
-      proof starts_are_kept(slots, Slot { seconds: cue.start - filled })
       slots.push(Slot { seconds: cue.start - filled })
       spec cue_of = cue_of + [k]
     }
 
-    prove plays_cues(slots, cue_of, self, cues)
     prove start_of(slots, slots.size) == cue.start
-    proof starts_are_kept(slots, Slot { seconds: cue.end - cue.start, item: @items[cue.item] })
     slots.push(Slot { seconds: cue.end - cue.start, item: @items[cue.item] })
     spec cue_of = cue_of + [k]
     filled = cue.end

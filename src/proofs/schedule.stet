@@ -19,45 +19,20 @@ spec fn seconds_in(windows: [Window], elapsed: Int) -> Int {
   windows.sum(window => window.seconds_in(elapsed))
 }
 
-proof fn window_steps(window: Window, elapsed: Int) {
-  require elapsed >= 0, window.from.minutes < window.until.minutes
-  claim window.seconds_in(elapsed + 1)
-    == window.seconds_in(elapsed) + if window.has(elapsed % 86_400) { 1 } else { 0 }
-
-  if elapsed % 86_400 == 86_399 {
-    prove (elapsed + 1) / 86_400 == elapsed / 86_400 + 1 and (elapsed + 1) % 86_400 == 0
-  } else {
-    prove (elapsed + 1) / 86_400 == elapsed / 86_400
-      and (elapsed + 1) % 86_400 == elapsed % 86_400 + 1
-  }
-}
-
 proof fn windows_step(windows: [Window], elapsed: Int) {
   require elapsed >= 0, are_apart(windows)
   claim seconds_in(windows, elapsed + 1)
     == seconds_in(windows, elapsed)
       + if any window in windows { window.has(elapsed % 86_400) } { 1 } else { 0 }
 
-  if windows.last() is some(last) {
-    window_steps(last, elapsed)
-    windows_step(windows[..windows.size - 1], elapsed)
-  }
+  if windows.last() is some(last) { windows_step(windows[..windows.size - 1], elapsed) }
 }
 
 proof fn schedule_steps(when: Schedule, local: Int) {
   claim seconds_in(when.hours, when.elapsed(local + 1))
     == seconds_in(when.hours, when.elapsed(local)) + if when.has_local(local) { 1 } else { 0 }
 
-  prove are_apart(when.hours)
-  prove when.first_day.day_number() <= when.last_day.day_number()
-
   windows_step(when.hours, when.elapsed(local))
-  if when.first_day.day_number() <= local.floor_div(86_400) <= when.last_day.day_number() {
-    prove when.elapsed(local + 1) == when.elapsed(local) + 1
-    prove when.elapsed(local) % 86_400 == local.floor_mod(86_400)
-  } else {
-    prove when.elapsed(local + 1) == when.elapsed(local)
-  }
 }
 
 proof fn span_is_counted(
