@@ -313,3 +313,11 @@ test "a tighter order isn't chosen if it trades a share for make-up" {
 
   expect plays_of(owed, 100)[2] == 10
 }
+
+test "a campaign whose hours end early in a half-empty loop gets its share" {
+  var closing = ad("a", "cola", 15, 25, 600)
+  closing.item.lasts = 600
+  others = [ad("b", "tea", 15, 25, 3_600), ad("c", "shoes", 15, 25, 3_600)]
+  slots = with_all_files(3_600, [closing] + others)
+  expect ["a", "b", "c"].map(name => seconds_of(slots, name)) == [150, 900, 900]
+}
