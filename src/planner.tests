@@ -1,3 +1,5 @@
+import ./timeline { Gap }
+
 // A campaign that has had all that it was promised, until this loop of `length` seconds. Its file
 // has its name.
 fn ad(
@@ -320,4 +322,48 @@ test "a campaign whose hours end early in a half-empty loop gets its share" {
   others = [ad("b", "tea", 15, 25, 3_600), ad("c", "shoes", 15, 25, 3_600)]
   slots = with_all_files(3_600, [closing] + others)
   expect ["a", "b", "c"].map(name => seconds_of(slots, name)) == [150, 900, 900]
+}
+
+type Minute = Int where 1 <= it <= 20
+type Tenth = Int where 1 <= it <= 10
+type Clip = Int where 5 <= it <= 20
+
+// A campaign that's on air until some minute of a loop of twenty.
+data Timed { advertiser: Small, seconds: Clip, percent: Tenth, min_gap: Clip?, closes: Minute }
+
+fn Timed.span(self) -> (Gap, Gap) { (0, 60 * @closes) }
+
+// The whole plays that cover its share of that time.
+fn Timed.plays(self) -> Int {
+  ((@span().1 - @span().0) * @percent / 100).ceil_div(@seconds)
+}
+
+fn Timed.candidate(self, number: Int) -> Candidate {
+  (opens, closes) = @span()
+  var candidate = ad("{number}", "", @seconds, @percent, closes - opens)
+  candidate.item = Item {
+    ..candidate.item,
+    brand: brand(@advertiser),
+    min_gap: @min_gap else 0,
+    wait: opens,
+    lasts: closes,
+  }
+
+  candidate
+}
+
+// Whether its time has room for its own plays, and for those of all whose time is no longer.
+fn Timed.has_room(self, all: [Timed]) -> Bool {
+  seconds = @span().1 - @span().0
+  no_longer = all.filter(each => each.span().1 - each.span().0 <= seconds)
+  no_longer.sum(each => each.plays() * (each.seconds + (each.min_gap else 2))) <= seconds
+}
+
+test "with room in its hours, each campaign gets its share of them" (timed: [Timed; 6]) {
+  slots = with_all_files(1_200, List.filled_by(timed.size, at => timed[at].candidate(at)))
+  has_room = timed.all(each => each.has_room(timed))
+  for at, each in timed {
+    plays = slots.count(slot => name_of(slot) == "{at}")
+    expect if has_room { plays == each.plays() } else { plays <= each.plays() }
+  }
 }
