@@ -52,17 +52,51 @@ fn scores(stage: Stage, cues: [Cue], item: Size, packing: Packing) -> List<(Int,
   all
 }
 
+// Returns the positions at which `item` is within its own times, and pushes no later play out of
+// its times. `Stage.fit` has the last word, so this only saves the tries for where they may work.
+fn open_positions(stage: Stage, cues: [Cue], item: Size) -> List<Size> {
+  new = stage.items[item]
+  var positions = List<Size>(), not_before = Int(new.wait), free_at = 0
+  for at, latest_end in latest_ends(stage, cues, item) {
+    if max(free_at, not_before) + new.seconds <= latest_end { positions.push(at) }
+    cue = cues.get(at) else break
+    free_at = cue.end + stage.break_between(cue.item, item)
+    if cue.item == item { not_before = cue.end + new.min_gap }
+  }
+
+  positions
+}
+
+// Returns when `item` has to end at each position, if the plays after it are as late as can be.
+fn latest_ends(stage: Stage, cues: [Cue], item: Size) -> List<Int> {
+  var not_after = stage.items.map(each => min(each.lasts, stage.length))
+  var ends: List<Int> = [not_after[item]], start = Int(stage.length)
+  for at, cue in reverse cues {
+    filler = if cues.get(at + 1) is some(next) {
+      stage.break_between(cue.item, next.item)
+    } else {
+      0
+    }
+
+    start = min(start - filler, not_after[cue.item]) - (cue.end - cue.start)
+    not_after[cue.item] = start - stage.items[cue.item].min_gap
+    ends.push(min(start - stage.break_between(item, cue.item), not_after[item]))
+  }
+
+  ends.reversed()
+}
+
 // Returns `cues` with one more play of `item`, or none if no room was found for it.
 pub fn with_play(stage: Stage, cues: [Cue], item: Size, packing: Packing) -> List<Cue>? {
   claim if result is some(more) { is_sound(stage, more) }
 
   if busy_seconds(cues) + stage.items[item].seconds > stage.length { return none }
-  var untried = scores(stage, cues, item, packing)
+  score = scores(stage, cues, item, packing)
+  var untried = open_positions(stage, cues, item)
   for _ in 0..min(max_tries, untried.size) {
-    at = untried.find_min_by(score => score) else panic("there's always a position")
-    untried[at] = (Int.max_value(), 0, 0)
+    best = untried.find_min_by(at => score[at]) else panic("there's always a position")
     var order = cues.map(cue => cue.item)
-    order.insert(at, item)
+    order.insert(untried.remove(best), item)
     if stage.fit(order) is some(more) { return more }
   }
 

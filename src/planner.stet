@@ -77,21 +77,25 @@ fn Candidate.turn(self, is_reserved: Bool, length: Seconds, plays: Size) -> Turn
   (Int(if is_reserved { Tier.reserved_notice } else { Tier.extra_notice }), 0.0, 0.0)
 }
 
-// The plays that fit, their seconds in each tier, and whether that's all that were wanted.
-data Filled { cues: List<Cue>, tier_seconds: List<Int>, has_all: Bool }
+// The plays that fit, how many of each candidate's come before make-up, their seconds in each tier,
+// and whether that's all that were wanted.
+data Filled { cues: List<Cue>, due_plays: List<Int>, tier_seconds: List<Int>, has_all: Bool }
 
-fn fill(stage: Stage, candidates: [Candidate], packing: Packing) -> Filled {
+// Within a tier, a candidate with a lower rank goes first, whatever its turn.
+fn fill(stage: Stage, candidates: [Candidate], packing: Packing, ranks: [Int]) -> Filled {
   claim is_sound(stage, result.cues)
 
   reserved = reserve_notices(candidates, stage.length)
   var plays = List.filled(candidates.size, Size(0))
+  var due_plays = List.filled(candidates.size, 0)
   var turns =
     List.filled_by(candidates.size, at => candidates[at].turn(reserved.has(at), stage.length, 0))
   var cues = List<Cue>(), tier_seconds = List.filled(Tier.all.size, 0), has_all = true
-  while next_turn(turns) is some((at, (tier, _, _))) {
+  while next_turn(turns, ranks) is some((at, tier)) {
     if arrangement.with_play(stage, cues, at, packing) is some(more) {
       cues = more
       plays[at] += 1
+      if tier < Int(Tier.make_up) { due_plays[at] += 1 }
       tier_seconds[tier] += candidates[at].item.seconds
       turns[at] = candidates[at].turn(reserved.has(at), stage.length, plays[at])
     } else {
@@ -100,17 +104,44 @@ fn fill(stage: Stage, candidates: [Candidate], packing: Packing) -> Filled {
     }
   }
 
-  Filled { cues, tier_seconds, has_all }
+  Filled { cues, due_plays, tier_seconds, has_all }
 }
 
-fn next_turn(turns: [Turn?]) -> (Size, Turn)? {
-  var best: (Size, Turn)? = none
+// Returns the candidate that goes next, and its tier.
+fn next_turn(turns: [Turn?], ranks: [Int]) -> (Size, Int)? {
+  var best: (Size, (Int, Int, F64, F64))? = none
   for at, turn in turns {
-    key = turn else continue
+    (tier, this_hour, total) = turn else continue
+    key = (tier, ranks[at], this_hour, total)
     if best is none or (best is some((_, lowest)) and key < lowest) { best = (at, key) }
   }
 
-  best
+  (at, (tier, _, _, _)) = try best
+  (at, tier)
+}
+
+// Tries up to three ways to fill the loop, until one fits all that's wanted.
+fn best_fill(stage: Stage, candidates: [Candidate]) -> Filled {
+  claim is_sound(stage, result.cues)
+
+  unranked = List.filled(candidates.size, 0)
+  var best = fill(stage, candidates, :spread, unranked)
+  if best.has_all { return best }
+
+  // The tiers are compared in order, since a fuller loop may have given up a share for make-up.
+  tight = fill(stage, candidates, :tight, unranked)
+  if tight.tier_seconds > best.tier_seconds { best = tight }
+
+  // Clips that could go anywhere may have crowded out one that has only part of the loop. Letting
+  // it go first is out of turn, so that mustn't cost anyone a play that's due.
+  spans = stage.items.map(item => min(item.lasts, stage.length) - item.wait)
+  if best.has_all or spans.min() == spans.max() { return best }
+  narrow_first = fill(stage, candidates, :tight, spans)
+  for at, plays in best.due_plays {
+    if narrow_first.due_plays[at] < plays { return best }
+  }
+
+  if narrow_first.tier_seconds > best.tier_seconds { narrow_first } else { best }
 }
 
 // `downloaded` has the hashes that the screen has confirmed, and `follows` has the advertisers who
@@ -143,12 +174,5 @@ pub fn compose(
 
   playable = candidates.filter(each => each.item.file.map(hash => downloaded.has(hash)) else true)
   stage = Stage(playable.map(each => each.item), length, follows)
-  var best = fill(stage, playable, :spread)
-  if not best.has_all {
-    // The tiers are compared in order, since a fuller loop may have given up a share for make-up.
-    tight = fill(stage, playable, :tight)
-    if tight.tier_seconds > best.tier_seconds { best = tight }
-  }
-
-  stage.slots(arrangement.spread_out(stage, best.cues))
+  stage.slots(arrangement.spread_out(stage, best_fill(stage, playable).cues))
 }
