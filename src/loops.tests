@@ -115,6 +115,23 @@ test "a clip plays in its own stores, on its dates and in its local hours" with 
   })
 }
 
+test "a clip and a notice play in hours that begin and end between two polls" with scenarios {
+  with_server(() => {
+    (admin, store) = (log_in("admin"), add_store("UTC"))
+    (_, screen) = add_screen(store, 3_600)
+    advertiser = add_advertiser(admin, "cola")
+    _ = Booking { advertiser, seconds: 90, share: "5", from: "10:15", until: "10:45" }.book(admin)
+    lunch = notice_body("Lunch is ready", hours: [("11:30", "12:00")])
+    _ = created(admin.post("/stores/{store}/notices", lunch))
+    confirm_files(screen, ["a"])
+
+    wait_until("10:00:00")
+    expect polled(screen) == "900 a90 2610"
+    wait_until("11:00:00")
+    expect polled(screen) == "1800 notice10 1790"
+  })
+}
+
 test "rivals are kept apart from one loop to the next, and as soon as they become rivals"
     with scenarios {
   with_server(() => {
