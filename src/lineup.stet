@@ -48,6 +48,13 @@ data Poll {
   preceding: read Preceding,
 }
 
+// Whether a clip of this length could be on air from start to end, anywhere in the new loop.
+spec fn Poll.has_time_for(self, when: Schedule, seconds: Int) -> Bool {
+  any start in @now..=@now + @screen.loop_seconds - seconds {
+    when.stays_on_air(@local_zone, start, start + seconds)
+  }
+}
+
 // Returns how many more seconds the schedule allows without a break.
 fn Poll.time_left(self, when: Schedule) -> Int {
   claim 0 <= result <= longest_offline
@@ -78,9 +85,8 @@ fn Poll.for_campaign(self, state: State, id: Str, campaign: Campaign) -> Candida
       and @is_as_saved(state, candidate.item)
   }
 
-  // If its clip would be over in time, it asks for what it's promised by the end of the new loop.
-  claim (result is not none)
-    == campaign.terms.schedule.stays_on_air(@local_zone, @now, @now + campaign.terms.seconds)
+  // If there's time for its clip, it asks for what it's promised by the end of the new loop.
+  claim (result is not none) == @has_time_for(campaign.terms.schedule, campaign.terms.seconds)
   claim if result is some(candidate) {
     due = ledger.seconds_due(campaign, @screen, @local_zone, 0, @now + @screen.loop_seconds)
     candidate.demand is some(asked)
@@ -144,6 +150,7 @@ fn Poll.campaigns(self, state: State, now: Moment) -> List<Candidate> {
 
 fn Poll.for_notice(self, state: State, id: Str, notice: Notice) -> Candidate? {
   proved require state.notices.row((@screen.store, id)) == some(notice)
+  claim (result is not none) == @has_time_for(notice.schedule, notice.seconds)
   claim if result is some(candidate) {
     candidate.item.source is :notice(_, _) and @is_as_saved(state, candidate.item)
   }

@@ -184,10 +184,14 @@ fn Shop.expect_airtime(self, reply: Loop) {
   for number, each in @campaigns {
     (from, until) = each.span()
     is_owed = each.promised(by: end) > each.played
-    fits = each.drawn.seconds + max(each.drawn.gap else 0, 2) <= @length
-    if is_owed and fits and from <= @now and end <= until and @files.has("{number}") {
+    start = max(from, @now + max(each.drawn.gap else 0, 2))
+    if is_owed and start + each.drawn.seconds <= min(end, until) and @files.has("{number}") {
       expect reply.slots.any(slot => slot.kind != "filler")
     }
+  }
+
+  if max(@notice_span.0, @now) + 10 <= min(@notice_span.1, end) and @files.has("f") {
+    expect reply.slots.any(slot => slot.kind != "filler")
   }
 }
 
