@@ -40,8 +40,9 @@ Loops
   only within the campaign's dates and hours. What's still missing then stays in the report.
 - When not everything fits, the campaign that has had least of this hour's promise goes first.
 - The search for an order is greedy, so a nearly full loop with rivals or gaps can leave out a play
-  that some other order would fit. Of the two orders that it tries, it keeps the one that does better
-  in the order of filling above, even if the other has less filler.
+  that some other order would fit. Of the orders that it tries, it keeps the one that does best
+  in the order of filling above, even if another has less filler.
+- Hours may begin or end during a loop. If they have a break inside one, only the longest part is used.
 - Filler that parts two rivals in a loop is at least 2 seconds. Any other clip or notice parts them too.
 - `min_gap_seconds` runs from the end of a campaign's play to the start of its next. From one loop
   to the next it goes by the reported plays that were counted, and by `after`.

@@ -7,7 +7,7 @@ import ./schedule { day_seconds, Schedule }
 import ./state { Campaign, Notice, Screen, State }
 import ./timeline {
   Brand, can_follow, clash, Gap, has_each_campaign_once, Item, keeps_rivals_apart, keeps_spacing,
-  keeps_times, Slot,
+  keeps_times, Seconds, Slot,
 }
 
 // What the screen shows just before the new loop.
@@ -55,13 +55,20 @@ spec fn Poll.has_time_for(self, when: Schedule, seconds: Int) -> Bool {
   }
 }
 
-// Returns how many more seconds the schedule allows without a break.
-fn Poll.time_left(self, when: Schedule) -> Int {
-  claim 0 <= result <= longest_offline
-  claim when.stays_on_air(@local_zone, @now, @now + result)
-  claim result == longest_offline or not when.is_on_air(@local_zone, @now + result)
+// Returns the seconds from now at which a clip goes on and off the air, or none if the loop has no
+// time for it. If its hours have a break inside the loop, it gets the longest part.
+fn Poll.time_for(self, when: Schedule, seconds: Seconds) -> (Gap, Int)? {
+  claim (result is not none) == @has_time_for(when, seconds)
+  claim if result is some((opens, lasts)) {
+    0 <= lasts <= longest_offline
+      and when.stays_on_air(@local_zone, @now + opens, @now + lasts)
+      and (lasts == longest_offline or not when.is_on_air(@local_zone, @now + lasts))
+      and opens + seconds <= min(lasts, @screen.loop_seconds)
+  }
 
-  when.on_air_until(@local_zone, @now, @now + longest_offline) - @now
+  (start, end) = when.longest_run(@local_zone, @now, @now + @screen.loop_seconds)
+  if end - start < seconds { return none }
+  (Gap(start - @now), when.on_air_until(@local_zone, start, @now + longest_offline) - @now)
 }
 
 pub spec fn has_saved_categories(state: State, brand: Brand) -> Bool {
@@ -96,8 +103,7 @@ fn Poll.for_campaign(self, state: State, id: Str, campaign: Campaign) -> Candida
   }
 
   terms = campaign.terms
-  lasts = @time_left(terms.schedule)
-  if lasts < terms.seconds { return none }
+  (opens, lasts) = try @time_for(terms.schedule, terms.seconds)
 
   // The clip that's on the screen hasn't been reported yet, so its whole gap is still to come.
   tally = state.tally(id, @screen_id)
@@ -109,7 +115,7 @@ fn Poll.for_campaign(self, state: State, id: Str, campaign: Campaign) -> Candida
     file: terms.file.sha256,
     brand: brand_of(state, terms.advertiser),
     min_gap: terms.min_gap_seconds,
-    wait: Gap(max(terms.min_gap_seconds - rested, 0)),
+    wait: Gap(max(terms.min_gap_seconds - rested, opens)),
     lasts,
   }
 
@@ -155,13 +161,13 @@ fn Poll.for_notice(self, state: State, id: Str, notice: Notice) -> Candidate? {
     candidate.item.source is :notice(_, _) and @is_as_saved(state, candidate.item)
   }
 
-  lasts = @time_left(notice.schedule)
-  if lasts < notice.seconds { return none }
+  (opens, lasts) = try @time_for(notice.schedule, notice.seconds)
   Candidate {
     item: Item {
       source: :notice(id, notice.text),
       seconds: notice.seconds,
       file: notice.file?.sha256,
+      wait: opens,
       lasts,
     },
   }
@@ -255,7 +261,8 @@ pub proof fn saved_brands_clash_as_rivals(state: State, a: Brand, b: Brand) {
   claim clash(a, b) == state.are_rivals(a.id, b.id)
 }
 
-// An item says what's saved about its campaign or notice, and is on air for as long as it `lasts`.
+// An item says what's saved about its campaign or notice, and is on air after its `wait` for as
+// long as it `lasts`.
 pub spec fn is_as_saved(
   state: State,
   screen_id: Str,
@@ -275,7 +282,7 @@ pub spec fn is_as_saved(
       and item.brand is some(brand)
       and brand.id == campaign.terms.advertiser
       and has_saved_categories(state, brand)
-      and campaign.terms.schedule.stays_on_air(local_zone, now, now + item.lasts)
+      and campaign.terms.schedule.stays_on_air(local_zone, now + item.wait, now + item.lasts)
       and item.min_gap == campaign.terms.min_gap_seconds
       and now + item.wait >= preceding.last_ended(state, id, screen_id, now) + item.min_gap
     :notice(id, text) => state.notices.row((store_id, id)) is some(notice)
@@ -283,7 +290,7 @@ pub spec fn is_as_saved(
       and item.file == notice.file?.sha256
       and item.seconds == notice.seconds
       and item.brand is none
-      and notice.schedule.stays_on_air(local_zone, now, now + item.lasts)
+      and notice.schedule.stays_on_air(local_zone, now + item.wait, now + item.lasts)
   }
 }
 

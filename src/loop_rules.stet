@@ -23,13 +23,14 @@ spec fn parts_rivals(view: LoopView, state: State, preceding: Preceding) -> Bool
 }
 
 // A slot is filler, or the whole of a campaign or a notice that belongs in this store. That is on
-// air from `now` to the slot's `until`, so a screen may repeat it until then.
+// air from the slot's `start` to its `until`, so a screen may repeat it until then.
 spec fn is_as_saved(
   slot: SlotView,
   state: State,
   store_id: Str,
   local_zone: Zone,
   now: Int,
+  start: Int,
 ) -> Bool {
   if slot.kind is :filler {
     return slot.seconds > 0 and slot.sha256 is none and slot.advertiser is none
@@ -46,7 +47,7 @@ spec fn is_as_saved(
         and slot.sha256 is some(hash)
         and hash == campaign.terms.file.sha256
         and slot.seconds == campaign.terms.seconds
-        and campaign.terms.schedule.stays_on_air(local_zone, now, until)
+        and campaign.terms.schedule.stays_on_air(local_zone, start, until)
     } else {
       state.notices.row((store_id, id)) is some(notice)
         and slot.text is some(text)
@@ -54,7 +55,7 @@ spec fn is_as_saved(
         and slot.advertiser is none
         and slot.sha256 == notice.file?.sha256
         and slot.seconds == notice.seconds
-        and notice.schedule.stays_on_air(local_zone, now, until)
+        and notice.schedule.stays_on_air(local_zone, start, until)
     }
 }
 

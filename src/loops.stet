@@ -77,8 +77,9 @@ fn loop_view(state: State, id: Str, screen: Screen, now: Moment, preceding: Prec
   claim result.slots.sum(slot => slot.seconds) == screen.loop_seconds
   claim has_only_confirmed_files(result, state, id)
   claim parts_rivals(result, state, preceding)
-  claim every slot in result.slots {
-    is_as_saved(slot, state, screen.store, state.zone_of(screen.store), now.seconds())
+  claim every k in 0..result.slots.size {
+    local_zone = state.zone_of(screen.store)
+    is_as_saved(result.slots[k], state, screen.store, local_zone, now.seconds(), result.start_of(k))
   }
 
   claim ends_in_time(result)

@@ -68,21 +68,23 @@ test "a notice plays with its own file, in its local hours, and is over when the
     _ = created(admin.post("/stores/{tokyo}/notices", notice_body("Fresh bread", "b", hours)))
     confirm_files(screen, ["a", "b"])
 
-    for (time_in_utc, until) in [
-      ("09:59:59", none),
-      ("10:00:00", some("11:00:00")),
-      ("10:59:50", some("11:00:00")),
-      ("10:59:51", none),
-      ("12:00:00", some("12:30:00")),
-      ("12:30:00", none),
+    for (time_in_utc, expected, until) in [
+      ("09:59:09", "60", none),
+      ("09:59:10", "50 notice10", some("11:00:00")),
+      ("09:59:59", "1 notice10 49", some("11:00:00")),
+      ("10:00:00", "notice10 50", some("11:00:00")),
+      ("10:59:50", "notice10 50", some("11:00:00")),
+      ("10:59:51", "60", none),
+      ("12:00:00", "notice10 50", some("12:30:00")),
+      ("12:30:00", "60", none),
     ] {
       wait_until(time_in_utc)
       reply = screen.get("/screen/loop")
+      expect shown(reply) == expected
       if until is some(end) {
-        expect shown(reply) == "notice10 50" and reply.text_at("slots.0.sha256") == hash("b")
-        expect reply.text_at("slots.0.until") == "2027-03-01T{end}.000Z"
-      } else {
-        expect shown(reply) == "60"
+        at = if expected.starts_with("notice") { 0 } else { 1 }
+        expect reply.text_at("slots.{at}.sha256") == hash("b")
+        expect reply.text_at("slots.{at}.until") == "2027-03-01T{end}.000Z"
       }
     }
   })

@@ -328,10 +328,19 @@ type Minute = Int where 1 <= it <= 20
 type Tenth = Int where 1 <= it <= 10
 type Clip = Int where 5 <= it <= 20
 
-// A campaign that's on air until some minute of a loop of twenty.
-data Timed { advertiser: Small, seconds: Clip, percent: Tenth, min_gap: Clip?, closes: Minute }
+// A campaign that's on air until some minute of a loop of twenty, and may start late in it.
+data Timed {
+  advertiser: Small,
+  seconds: Clip,
+  percent: Tenth,
+  min_gap: Clip?,
+  closes: Minute,
+  minutes: Minute?,
+}
 
-fn Timed.span(self) -> (Gap, Gap) { (0, 60 * @closes) }
+fn Timed.span(self) -> (Gap, Gap) {
+  (60 * max(@closes - (@minutes else @closes), 0), 60 * @closes)
+}
 
 // The whole plays that cover its share of that time.
 fn Timed.plays(self) -> Int {

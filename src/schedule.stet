@@ -76,6 +76,20 @@ pub spec fn Schedule.stays_on_air(self, local_zone: Zone, from: Int, until: Int)
   every instant in from..until { @is_on_air(local_zone, instant) }
 }
 
+pub spec fn Schedule.has_no_run_over(
+  self,
+  local_zone: Zone,
+  from: Int,
+  until: Int,
+  seconds: Int,
+) -> Bool {
+  every start in from..=until {
+    every end in start..=until {
+      if @stays_on_air(local_zone, start, end) { end - start <= seconds }
+    }
+  }
+}
+
 pub spec fn Schedule.seconds_on_air(self, local_zone: Zone, from: Int, until: Int) -> Int {
   claim 0 <= result <= max(until - from, 0)
   decreases until - from
@@ -105,6 +119,15 @@ fn Schedule.window_end(self, local: Int) -> Int? {
   if not (@first_day.day_number() <= day <= @last_day.day_number()) { return none }
   window = try @hours.first_where(each => each.start() <= second < each.end())
   day * day_seconds + window.end()
+}
+
+// Returns the local second at which the day's next window opens, or else the next midnight.
+fn Schedule.break_end(self, local: Int) -> Int {
+  proved require not @has_local(local)
+  claim local < result and every second in local..result { not @has_local(second) }
+
+  (day, second) = (local.floor_div(day_seconds), local.floor_mod(day_seconds))
+  day * day_seconds + (@hours.first_where(each => each.start() > second)?.start() else day_seconds)
 }
 
 // Counts the scheduled local seconds before `local`.
@@ -167,6 +190,41 @@ pub fn Schedule.on_air_until(self, local_zone: Zone, now: Int, limit: Int) -> In
   }
 
   at
+}
+
+// Returns the first instant from `now` on that's scheduled, or `limit` if that's sooner.
+fn Schedule.off_air_until(self, local_zone: Zone, now: Int, limit: Int) -> Int {
+  claim now <= result <= max(now, limit)
+  claim every instant in now..result { not @is_on_air(local_zone, instant) }
+
+  var at = now
+  while at < limit {
+    (offset, end) = offset_span(local_zone, at, limit)
+    if @window_end(at + offset) is not none { break }
+    at = min(@break_end(at + offset) - offset, end)
+  }
+
+  at
+}
+
+// Returns where the longest unbroken run of scheduled time between two instants starts and ends.
+pub fn Schedule.longest_run(self, local_zone: Zone, from: Int, until: Int) -> (Int, Int) {
+  require from <= until
+  claim from <= result.0 <= result.1 <= until and @stays_on_air(local_zone, result.0, result.1)
+  claim @has_no_run_over(local_zone, from, until, result.1 - result.0)
+
+  var longest = (from, from), at = from
+  while at < until {
+    invariant from <= longest.0 <= longest.1 <= at <= until
+    invariant @has_no_run_over(local_zone, from, at, longest.1 - longest.0)
+    invariant at == from or at == until or not @is_on_air(local_zone, at)
+
+    opens = @off_air_until(local_zone, at, until)
+    at = @on_air_until(local_zone, opens, until)
+    if at - opens > longest.1 - longest.0 { longest = (opens, at) }
+  }
+
+  longest
 }
 
 // Returns a date that no store's calendar is behind, whatever its zone.

@@ -87,12 +87,15 @@ test "airtime agrees with watching the wall clock" (
   from = date.start_of_day().seconds() + start
   until = from + 2 * day_seconds
   var seconds = 0, first_break: Int? = none, at = from
+  var run_start = from, longest = (from, from)
   while at < until {
     next = min((at / 900 + 1) * 900, until)
     if is_on_air(schedule, local_zone, at) {
       seconds += next - at
-    } else if first_break is none {
-      first_break = at
+      if next - run_start > longest.1 - longest.0 { longest = (run_start, next) }
+    } else {
+      first_break = first_break else at
+      run_start = next
     }
 
     at = next
@@ -100,4 +103,5 @@ test "airtime agrees with watching the wall clock" (
 
   expect schedule.airtime(local_zone, from, until) == seconds
   expect schedule.on_air_until(local_zone, from, until) == (first_break else until)
+  expect schedule.longest_run(local_zone, from, until) == longest
 }
