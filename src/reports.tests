@@ -1,8 +1,8 @@
 import tasks
 import server/scenarios { day, hour, kill, start, TestClient, wait }
 import ./scenes {
-  add_advertiser, add_screen, add_store, Booking, confirm_files, log_in, manager, object, play,
-  report_plays, wait_until, with_server,
+  add_advertiser, add_screen, add_store, Booking, confirm_files, created, log_in, manager,
+  notice_body, object, play, report_plays, wait_until, with_server,
 }
 
 // Returns the promised, delivered and missing seconds.
@@ -139,5 +139,20 @@ test "whatever fails, an acknowledged play is kept and a retry doesn't count it 
     kill()
     start([])
     expect totals(admin, id).1 == 90
+  })
+}
+
+test "a short notice doesn't keep a long clip off a screen that's nearly empty" with scenarios {
+  with_server(() => {
+    (admin, store) = (log_in("admin"), add_store("UTC"))
+    (_, screen) = add_screen(store, 60)
+    advertiser = add_advertiser(admin, "cola")
+    id = Booking { advertiser, seconds: 60, share: "10", from: "10:00" }.book(admin)
+    _ = created(admin.post("/stores/{store}/notices", notice_body("Closing early")))
+    confirm_files(screen, ["a"])
+
+    wait_until("10:00:00")
+    run_screen(screen, 40)
+    expect totals(admin, id) == (240, 240, 0)
   })
 }
