@@ -69,10 +69,10 @@ test "a report says why a screen can't play the clip" with scenarios {
   })
 }
 
-// Acts as a screen with a loop of two minutes: polls, plays a pass and reports it, over and over.
+// Acts as a screen: polls, plays a pass and reports it, over and over. Returns the notices shown.
 // Fails if two different campaigns follow each other, so the scene's campaigns have to be rivals.
-fn run_screen(screen: TestClient, passes: Int) {
-  var after: Text = "none", now = Clock.now().round_down(1s)
+fn run_screen(screen: TestClient, passes: Int) -> Int {
+  var after: Text = "none", now = Clock.now().round_down(1s), notices = 0
   for _ in 0..passes {
     reply = screen.get("/screen/loop?after={after}")
     var plays = List<Text>()
@@ -89,6 +89,7 @@ fn run_screen(screen: TestClient, passes: Int) {
         plays.push(object("'campaign':'{id}','started_at':'{now}','seconds':{seconds}"))
       }
 
+      if reply.text_at("slots.{at}.kind") == "notice" { notices += 1 }
       after = id
       now += 1s * seconds
     }
@@ -96,6 +97,8 @@ fn run_screen(screen: TestClient, passes: Int) {
     wait(now - Clock.now())
     expect report_plays(screen, plays).status() == 200
   }
+
+  notices
 }
 
 test "later loops make up for an outage, and then go back to the usual share" with scenarios {
@@ -115,9 +118,9 @@ test "later loops make up for an outage, and then go back to the usual share" wi
     wait_until("10:20:00")
     expect totals(admin, coke) == (300, 0, 300) and totals(admin, pepsi) == (150, 0, 150)
 
-    run_screen(screen, 10)
+    _ = run_screen(screen, 10)
     expect totals(admin, coke) == (600, 600, 0) and totals(admin, pepsi) == (300, 300, 0)
-    run_screen(screen, 10)
+    _ = run_screen(screen, 10)
     expect totals(admin, coke) == (900, 900, 0) and totals(admin, pepsi) == (450, 450, 0)
   })
 }
@@ -152,7 +155,40 @@ test "a short notice doesn't keep a long clip off a screen that's nearly empty" 
     confirm_files(screen, ["a"])
 
     wait_until("10:00:00")
-    run_screen(screen, 40)
+    _ = run_screen(screen, 40)
     expect totals(admin, id) == (240, 240, 0)
+  })
+}
+
+type Length = Int where 40 <= it <= 120
+type Spare = Int where 0 <= it <= 30
+type Half = Int where 1 <= it <= 50
+type Few = Int where 1 <= it <= 3
+
+// The share is one that a play in every second loop would meet. Each notice is short enough for the
+// notices' quarter of the loop. Chance decides who gives way, so the campaign may lag a little.
+test "whatever their lengths, a campaign keeps up with its share and notices get their turns" (
+  length: Length,
+  spare: Spare,
+  percent_of_loops: Half,
+  notices: Few,
+) with scenarios {
+  set_time_limit(120s)
+  with_server(() => {
+    (admin, store) = (log_in("admin"), add_store("UTC"))
+    seconds = length - spare
+    (_, screen) = add_screen(store, length)
+    share = max(percent_of_loops * seconds / length, 1)
+    advertiser = add_advertiser(admin, "cola")
+    id = Booking { advertiser, seconds, share: "{share}", from: "10:00" }.book(admin)
+    for _ in 0..notices {
+      _ = created(admin.post("/stores/{store}/notices", notice_body("Hello")))
+    }
+
+    confirm_files(screen, ["a"])
+
+    wait_until("10:00:00")
+    expect run_screen(screen, 24) >= 6
+    expect totals(admin, id).2 <= 3 * seconds
   })
 }
