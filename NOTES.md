@@ -34,6 +34,8 @@ Loops
 - A loop is filled in this order: notices up to a quarter of it, campaigns' shares, make-up plays,
   the remaining notices, and filler. A notice plays once in a loop, and they take turns at random
   when they don't all fit.
+- If the campaign that goes first has a clip too long to fit beside the notices, they give way to
+  it in three loops out of four, at random.
 - Clips are never cut, so a share is rounded up to whole plays in a loop, and a campaign that's
   ahead of its promise sits loops out. A very small share doesn't play in every loop.
 - A shortfall is made up on the same screen, in whole plays, at up to twice the usual plays, and

@@ -189,6 +189,13 @@ fn Poll.notices(self, state: State) -> List<Candidate> {
   notices
 }
 
+// Where notices and a long clip can't share a loop, the notices have their part of the loops
+// instead. That's by chance, since a fixed cycle could fall into step with a screen's polls.
+fn Poll.notices_give_way(self) -> Bool {
+  var rng = random.new(~u64.wrap(@now))  // The shuffle's seed would favor some notices.
+  rng.below(100) >= planner.notice_percent
+}
+
 // Returns the id of one of this advertiser's rivals, if it has any.
 fn first_rival(state: State, brand: Brand) -> Text? {
   proved require has_saved_categories(state, brand)
@@ -347,5 +354,6 @@ pub fn next_loop(
   candidates = campaigns + poll.notices(state)
   prove has_each_campaign_once(candidates.map(each => each.item))
 
-  planner.compose(screen.loop_seconds, candidates, state.files_on(screen_id), follows)
+  downloaded = state.files_on(screen_id)
+  planner.compose(screen.loop_seconds, candidates, downloaded, follows, poll.notices_give_way())
 }

@@ -22,7 +22,7 @@ pub data Candidate { item: Item, demand: Demand? = none }
 type Tier = reserved_notice | share | make_up | extra_notice
 
 // Notices come before campaigns for this part of a loop, and after them for the rest.
-const notice_percent = 25
+pub const notice_percent = 25
 
 // The lowest turn goes first: by tier, and then by the part of its promise that a campaign has had.
 // The current hour counts before the total. Otherwise a new campaign that overbooks a screen would
@@ -58,9 +58,21 @@ fn Demand.turn(self, seconds: Seconds, length: Seconds, plays: Size) -> Turn? {
   (Int(tier), @this_hour.part_with(planned), @total.part_with(planned))
 }
 
-// Notices are taken in the order that they're given.
-fn reserve_notices(candidates: [Candidate], length: Seconds) -> Set<Int> {
-  var reserved = Set<Int>(), room = length * notice_percent / 100
+// Returns the length of the clip that's first in turn, of those that could play in this loop.
+fn first_clip_seconds(stage: Stage, candidates: [Candidate]) -> Int {
+  turns = List.filled_by(candidates.size, at => {
+    demand = try candidates[at].demand
+    _ = try stage.fit([at])
+    demand.turn(candidates[at].item.seconds, stage.length, 0)
+  })
+
+  (first, _) = next_turn(turns, List.filled(turns.size, 0)) else return 0
+  candidates[first].item.seconds
+}
+
+// Notices are taken in the order that they're given, and leave at least `kept` seconds free.
+fn reserve_notices(candidates: [Candidate], length: Seconds, kept: Int) -> Set<Int> {
+  var reserved = Set<Int>(), room = min(length * notice_percent / 100, length - kept)
   for index, candidate in candidates {
     if candidate.demand is none and candidate.item.seconds <= room {
       reserved.add(index)
@@ -82,10 +94,15 @@ fn Candidate.turn(self, is_reserved: Bool, length: Seconds, plays: Size) -> Turn
 data Filled { cues: List<Cue>, due_plays: List<Int>, tier_seconds: List<Int>, has_all: Bool }
 
 // Within a tier, a candidate with a lower rank goes first, whatever its turn.
-fn fill(stage: Stage, candidates: [Candidate], packing: Packing, ranks: [Int]) -> Filled {
+fn fill(
+  stage: Stage,
+  candidates: [Candidate],
+  reserved: Set<Int>,
+  packing: Packing,
+  ranks: [Int],
+) -> Filled {
   claim is_sound(stage, result.cues)
 
-  reserved = reserve_notices(candidates, stage.length)
   var plays = List.filled(candidates.size, Size(0))
   var due_plays = List.filled(candidates.size, 0)
   var turns =
@@ -121,22 +138,22 @@ fn next_turn(turns: [Turn?], ranks: [Int]) -> (Size, Int)? {
 }
 
 // Tries up to three ways to fill the loop, until one fits all that's wanted.
-fn best_fill(stage: Stage, candidates: [Candidate]) -> Filled {
+fn best_fill(stage: Stage, candidates: [Candidate], reserved: Set<Int>) -> Filled {
   claim is_sound(stage, result.cues)
 
   unranked = List.filled(candidates.size, 0)
-  var best = fill(stage, candidates, :spread, unranked)
+  var best = fill(stage, candidates, reserved, :spread, unranked)
   if best.has_all { return best }
 
   // The tiers are compared in order, since a fuller loop may have given up a share for make-up.
-  tight = fill(stage, candidates, :tight, unranked)
+  tight = fill(stage, candidates, reserved, :tight, unranked)
   if tight.tier_seconds > best.tier_seconds { best = tight }
 
   // Clips that could go anywhere may have crowded out one that has only part of the loop. Letting
   // it go first is out of turn, so that mustn't cost anyone a play that's due.
   spans = stage.items.map(item => min(item.lasts, stage.length) - item.wait)
   if best.has_all or spans.min() == spans.max() { return best }
-  narrow_first = fill(stage, candidates, :tight, spans)
+  narrow_first = fill(stage, candidates, reserved, :tight, spans)
   for at, plays in best.due_plays {
     if narrow_first.due_plays[at] < plays { return best }
   }
@@ -145,12 +162,13 @@ fn best_fill(stage: Stage, candidates: [Candidate]) -> Filled {
 }
 
 // `downloaded` has the hashes that the screen has confirmed, and `follows` has the advertisers who
-// may be on it just before this loop.
+// may be on it just before this loop. With `notices_give_way`, notices leave room for one clip.
 pub fn compose(
   length: Seconds,
   candidates: [Candidate],
   downloaded: Set<Text>,
   follows: [Brand],
+  notices_give_way: Bool = true,
 ) -> List<Slot> {
   claim result.sum(slot => slot.seconds) == length
   claim every slot in result {
@@ -174,5 +192,7 @@ pub fn compose(
 
   playable = candidates.filter(each => each.item.file.map(hash => downloaded.has(hash)) else true)
   stage = Stage(playable.map(each => each.item), length, follows)
-  stage.slots(arrangement.spread_out(stage, best_fill(stage, playable).cues))
+  kept = if notices_give_way { first_clip_seconds(stage, playable) } else { 0 }
+  best = best_fill(stage, playable, reserve_notices(playable, length, kept))
+  stage.slots(arrangement.spread_out(stage, best.cues))
 }

@@ -76,6 +76,18 @@ test "notices have first call on a quarter of the loop, and then get what's spar
   }
 }
 
+test "notices give way only to a clip that's owed a play and could have it" {
+  long = ad("a", "cola", 55, 50, 60)
+  for (clip, expected) in [
+    (long, [55, 0]),
+    (ad("a", "cola", 55, 50, 60, behind: -30), [0, 10]),
+    (Candidate { ..long, item: Item { ..long.item, min_gap: 6 } }, [0, 10]),
+  ] {
+    slots = with_all_files(60, [clip, ad("b", "tea", 10, 100, 60, behind: -30), notice("n", 10)])
+    expect ["a", "n"].map(name => seconds_of(slots, name)) == expected
+  }
+}
+
 test "two rivals who book most of a loop both get their shares" {
   slots = with_all_files(200, [ad("a", "cola", 10, 45, 200), ad("b", "cola", 10, 45, 200)])
   expect ["a", "b"].map(name => seconds_of(slots, name)) == [90, 90]
