@@ -1,7 +1,7 @@
 import server/scenarios { day, wait }
 import ./scenes {
   add_advertiser, add_screen, add_store, Booking, confirm_files, hash, log_in, notice_body,
-  with_server,
+  with_key, with_server,
 }
 
 test "a screen fetches its own store's files for the week ahead, soonest first" with scenarios {
@@ -44,5 +44,22 @@ test "a stopped campaign's file is unneeded, and a lost file is fetched again" w
     expect screen.get("/screen/files").int_at("unneeded.size") == 0
     _ = admin.post("/campaigns/{id}/stop", "")
     expect screen.get("/screen/files").text_at("unneeded.0") == hash("a")
+  })
+}
+
+test "a player that takes over a screen with a new key starts with no files" with scenarios {
+  with_server(() => {
+    (admin, store) = (log_in("admin"), add_store("UTC"))
+    ((id, broken), (_, other)) = (add_screen(store, 60), add_screen(store, 60))
+    _ = Booking { advertiser: add_advertiser(admin, "cola") }.book(admin)
+    for screen in [broken, other] { confirm_files(screen, ["a"]) }
+
+    spare = with_key(admin.post("/screens/{id}/key", ""))
+    expect not spare.get("/screen/loop").contains(hash("a"))
+    expect spare.get("/screen/files").text_at("fetch.0.sha256") == hash("a")
+    expect other.get("/screen/loop").contains(hash("a"))
+
+    confirm_files(spare, ["a"])
+    expect spare.get("/screen/loop").contains(hash("a"))
   })
 }
