@@ -286,6 +286,14 @@ pub State is saved_state.Stored {
 
     tx.guard_rule("only a store's managers change its notices", by_manager)
 
+    // A new key may be for another player, which has none of the old one's files.
+    starts_empty = screens.all_changes(before.screens, (id, was, now) => {
+      was is none or was?.caller_id == now?.caller_id or not downloads.has(id)
+    })
+
+    kept_empty = tx.keeps_rule("confirmed files don't pass to a screen's new key", starts_empty)
+    proved require kept_empty
+
     own = before.screens.find(it => it.caller_id, tx.user_id)
     own_screen = own?.0
     by_screen = downloads.all_changes(before.downloads, (id, _, _) => own_screen == id)

@@ -44,6 +44,7 @@ fn sample_state() -> State {
   state.advertisers.put("fizz", Advertiser { name: "Fizz", categories: ["cola"] })
   state.campaigns.put("spring", sample_campaign())
   deliver(edit state, "window", total: 30, until: 100)
+  state.downloads.put("window", Set<Text>.of(["b".repeat(64)]))
   state.screens.put("window", sample_screen())
   state.screens.put("till", Screen {
     ..sample_screen(),
@@ -166,6 +167,13 @@ test "only a screen itself confirms its files" {
   expect is_allowed("key:window", state => state.downloads.put("window", files))
   expect not is_allowed("key:window", state => state.downloads.put("door", files))
   expect not is_allowed("admin", state => state.downloads.put("window", files))
+}
+
+test "confirmed files don't pass to a screen's new key" {
+  expect not is_allowed(
+    "admin",
+    state => edit_screen(edit state, screen => screen.caller_id = "key:new"),
+  )
 }
 
 test "a screen adds to its own tallies, and by no more than the time that it newly reports" {
