@@ -94,6 +94,7 @@ fn replace_key(admin: Staff<Text>, request: Request, id: Str) -> Response {
     var screen = in_service(state, id)
     screen.caller_id = issue_key(edit tx, admin, id, token)
     state.screens.put(id, screen)
+    state.downloads.remove(id)
     http.json_of(200, view(id, screen)).with_token("key", token)
   })
 }

@@ -296,7 +296,12 @@ pub State is saved_state.Stored {
 
     own = before.screens.find(it => it.caller_id, tx.user_id)
     own_screen = own?.0
-    by_screen = downloads.all_changes(before.downloads, (id, _, _) => own_screen == id)
+
+    // An admin may make it confirm its files again, but can't confirm any for it.
+    by_screen = downloads.all_changes(
+      before.downloads,
+      (id, _, now) => own_screen == id or (is_admin and now is none),
+    )
       and reported_until.all_changes(before.reported_until, (id, _, _) => own_screen == id)
       and tallies.all_changes(before.tallies, ((_, id), _, _) => own_screen == id)
     kept_own = tx.keeps_rule("a screen speaks only for itself", by_screen)

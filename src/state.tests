@@ -169,11 +169,19 @@ test "only a screen itself confirms its files" {
   expect not is_allowed("admin", state => state.downloads.put("window", files))
 }
 
+fn give_new_key(edit state: State) {
+  edit_screen(edit state, screen => screen.caller_id = "key:new")
+}
+
 test "confirmed files don't pass to a screen's new key" {
-  expect not is_allowed(
-    "admin",
-    state => edit_screen(edit state, screen => screen.caller_id = "key:new"),
-  )
+  expect not is_allowed("admin", give_new_key)
+  expect is_allowed("admin", state => {
+    give_new_key(edit state)
+    state.downloads.remove("window")
+  })
+
+  other = each("mia", "max", "key:till")
+  expect not is_allowed(other, state => state.downloads.remove("window"))
 }
 
 test "a screen adds to its own tallies, and by no more than the time that it newly reports" {
