@@ -1,8 +1,10 @@
 // Who may do what. A handler calls these inside its read or its change, so a right that has been
-// taken away ends at once. Routes that are only for admins take a `Staff` instead.
+// taken away ends at once. Routes that are only for admins also take a `Staff`. A change is
+// checked by its `tx`, since that's who the store's rules are proved for.
 import error
 import server/http { SignedIn }
-import ./state { Screen, State }
+import server/saved_state { Tx }
+import ./state { admin_role, Screen, State }
 
 // A screen's key works only on routes that have these options, and nothing else works there.
 pub const screens_only = http.Options { caller_kinds: ["team_key"] }
@@ -26,9 +28,17 @@ pub fn require_marketer(state: State, caller: SignedIn<Text>) {
   if not state.may_market(caller.id, caller.role) { fail error.forbidden(code: "not_a_marketer") }
 }
 
-pub fn require_manager(state: State, caller: SignedIn<Text>, store_id: Str) {
+pub fn require_change_by_admin(tx: Tx) {
+  if tx.role < admin_role { fail error.forbidden() }
+}
+
+pub fn require_change_by_marketer(state: State, tx: Tx) {
+  if not state.may_market(tx.user_id, tx.role) { fail error.forbidden(code: "not_a_marketer") }
+}
+
+pub fn require_change_by_manager(state: State, tx: Tx, store_id: Str) {
   if not state.stores.has(store_id) { fail error.not_found() }
-  if not state.may_manage(caller.id, caller.role, store_id) {
+  if not state.may_manage(tx.user_id, tx.role, store_id) {
     fail error.forbidden(code: "not_your_store")
   }
 }

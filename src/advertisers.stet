@@ -22,7 +22,7 @@ fn view(id: Str, advertiser: Advertiser) -> AdvertiserView {
 
 fn create(caller: SignedIn<Text>, request: Request, new: NewAdvertiser) -> Response {
   database.write(request, caller, (state, tx) => {
-    access.require_marketer(state, caller)
+    access.require_change_by_marketer(state, tx)
     id = tx.new_id()
     advertiser = Advertiser { name: new.name, categories: new.categories }
     state.advertisers.insert(id, advertiser)
@@ -40,8 +40,8 @@ fn list(caller: SignedIn<Text>, request: Request, wanted: Wanted) -> Listing<Adv
 }
 
 fn replace_one(caller: SignedIn<Text>, request: Request, id: Str, new: NewAdvertiser) -> Response {
-  database.write(request, caller, (state, _) => {
-    access.require_marketer(state, caller)
+  database.write(request, caller, (state, tx) => {
+    access.require_change_by_marketer(state, tx)
     if not state.advertisers.has(id) { fail error.not_found() }
     advertiser = Advertiser { name: new.name, categories: new.categories }
     state.advertisers.put(id, advertiser)

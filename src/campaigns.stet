@@ -34,7 +34,7 @@ fn spacing_allows_share(terms: Terms) -> Bool {
 
 fn book(caller: SignedIn<Text>, request: Request, terms: Terms) -> Response {
   database.write(request, caller, (state, tx) => {
-    access.require_marketer(state, caller)
+    access.require_change_by_marketer(state, tx)
     error.check(state.advertisers.has(terms.advertiser), "no such advertiser", "unknown_advertiser")
     if terms.stores is some(ids) {
       error.check(ids.all(id => state.stores.has(id)), "no such store", "unknown_store")
@@ -79,7 +79,7 @@ fn show(caller: SignedIn<Text>, request: Request, id: Str) -> CampaignView {
 // Stopping it again changes nothing.
 fn stop(caller: SignedIn<Text>, request: Request, id: Str) -> Response {
   database.write(request, caller, (state, tx) => {
-    access.require_marketer(state, caller)
+    access.require_change_by_marketer(state, tx)
     var campaign = error.found(state.campaigns.get(id))
     if campaign.stopped_at is none {
       campaign.stopped_at = tx.now

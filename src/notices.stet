@@ -30,7 +30,7 @@ data NoticeView is Json { id: Text, notice: Notice }
 
 fn create(caller: SignedIn<Text>, request: Request, id: Str, new: NewNotice) -> Response {
   database.write(request, caller, (state, tx) => {
-    access.require_manager(state, caller, id)
+    access.require_change_by_manager(state, tx, id)
     if state.notices.count_under(id) >= max_per_store {
       fail error.conflict("delete some old notices first", code: "too_many_notices")
     }
@@ -53,8 +53,8 @@ fn list(caller: SignedIn<Text>, request: Request, id: Str, wanted: Wanted) -> Li
 }
 
 fn remove(caller: SignedIn<Text>, request: Request, id: Str, notice_id: Str) -> Response {
-  database.write(request, caller, (state, _) => {
-    access.require_manager(state, caller, id)
+  database.write(request, caller, (state, tx) => {
+    access.require_change_by_manager(state, tx, id)
     if not state.notices.has((id, notice_id)) { fail error.not_found() }
     state.notices.remove((id, notice_id))
     http.empty(204)

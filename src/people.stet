@@ -4,6 +4,7 @@ import json { Json }
 import server/http { Created, Reply, Request, Response, Staff }
 import server/members
 import server/verbs { Verbs }
+import ./access
 import ./paging { Listing, Wanted }
 import ./state { database, Rights, State }
 
@@ -34,6 +35,7 @@ fn checked(state: State, new: NewRights) -> Rights {
 fn create(admin: Staff<Text>, request: Request, new: NewPerson) -> Response {
   password = members.hash_password(new.password, database)
   database.write(request, admin, (state, tx) => {
+    access.require_change_by_admin(tx)
     rights = checked(state, new.rights)
     member = members.add_account(edit tx, new.name, password, database)
     state.people.insert(member.id, rights)
@@ -52,6 +54,7 @@ fn list(_: Staff<Text>, request: Request, wanted: Wanted) -> Listing<PersonView>
 
 fn set_rights(admin: Staff<Text>, request: Request, id: Str, new: NewRights) -> Response {
   database.write(request, admin, (state, tx) => {
+    access.require_change_by_admin(tx)
     if not state.people.has(id) { fail error.not_found() }
     state.people.put(id, checked(state, new))
     tx.withhold_stored_responses(id)
@@ -61,6 +64,7 @@ fn set_rights(admin: Staff<Text>, request: Request, id: Str, new: NewRights) -> 
 
 fn remove(admin: Staff<Text>, request: Request, id: Str) -> Response {
   database.write(request, admin, (state, tx) => {
+    access.require_change_by_admin(tx)
     if not state.people.has(id) { fail error.not_found() }
     members.remove_account(edit tx, id, members.as_staff(admin), database)
     state.people.remove(id)

@@ -63,6 +63,7 @@ fn in_service(state: State, id: Str) -> Screen {
 fn create(admin: Staff<Text>, request: Request, id: Str, new: NewScreen) -> Response {
   token = auth.new_token()
   database.write(request, admin, (state, tx) => {
+    access.require_change_by_admin(tx)
     if not state.stores.has(id) { fail error.not_found() }
     screen_id = tx.new_id()
     screen = Screen {
@@ -91,6 +92,7 @@ fn list(caller: SignedIn<Text>, request: Request, id: Str, wanted: Wanted) -> Li
 fn replace_key(admin: Staff<Text>, request: Request, id: Str) -> Response {
   token = auth.new_token()
   database.write(request, admin, (state, tx) => {
+    access.require_change_by_admin(tx)
     var screen = in_service(state, id)
     screen.caller_id = issue_key(edit tx, admin, id, token)
     state.screens.put(id, screen)
@@ -102,6 +104,7 @@ fn replace_key(admin: Staff<Text>, request: Request, id: Str) -> Response {
 // The row stays, so that reports keep what the screen was promised and what it delivered.
 fn retire(admin: Staff<Text>, request: Request, id: Str) -> Response {
   database.write(request, admin, (state, tx) => {
+    access.require_change_by_admin(tx)
     var screen = in_service(state, id)
     screen.retired_at = tx.now
     api_keys.revoke_team_keys(edit tx, id)

@@ -236,7 +236,8 @@ pub State is saved_state.Stored {
     by_admin = stores.all_changes(before.stores, (_, _, _) => is_admin)
       and people.all_changes(before.people, (_, _, _) => is_admin)
       and screens.all_changes(before.screens, (_, _, _) => is_admin)
-    tx.guard_rule("only an admin changes stores, people and screens", by_admin)
+    kept_admin = tx.keeps_rule("only an admin changes stores, people and screens", by_admin)
+    proved require kept_admin
 
     // Promised seconds are worked out from the zone, so a new zone would rewrite them.
     zone_is_fixed = stores.all_changes(before.stores, (_, was, now) => {
@@ -266,10 +267,13 @@ pub State is saved_state.Stored {
     is_marketer = before.may_market(tx.user_id, tx.role)
     by_marketer =
       advertisers.all_changes(before.advertisers, (_, _, now) => is_marketer and now is not none)
-    tx.guard_rule("only a marketer changes an advertiser, and nobody removes one", by_marketer)
+    kept_advertisers =
+      tx.keeps_rule("only a marketer changes an advertiser, and nobody removes one", by_marketer)
+    proved require kept_advertisers
 
     booked_by_marketer = campaigns.all_changes(before.campaigns, (_, _, _) => is_marketer)
-    tx.guard_rule("only a marketer changes a campaign", booked_by_marketer)
+    kept_booking = tx.keeps_rule("only a marketer changes a campaign", booked_by_marketer)
+    proved require kept_booking
 
     only_stopped = campaigns.all_changes(before.campaigns, (_, was, now) => {
       old_campaign = was else return now?.booked_at == tx.now and now?.stopped_at is none
@@ -284,7 +288,8 @@ pub State is saved_state.Stored {
       before.may_manage(tx.user_id, tx.role, store_id)
     })
 
-    tx.guard_rule("only a store's managers change its notices", by_manager)
+    kept_notices = tx.keeps_rule("only a store's managers change its notices", by_manager)
+    proved require kept_notices
 
     // A new key may be for another player, which has none of the old one's files.
     starts_empty = screens.all_changes(before.screens, (id, was, now) => {

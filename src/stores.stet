@@ -20,6 +20,7 @@ fn view(id: Str, store: Store) -> StoreView {
 
 fn create(admin: Staff<Text>, request: Request, new: NewStore) -> Response {
   database.write(request, admin, (state, tx) => {
+    access.require_change_by_admin(tx)
     id = tx.new_id()
     store = Store { name: new.name, time_zone: new.time_zone }
     state.stores.insert(id, store)
