@@ -205,3 +205,36 @@ test "a screen's reports are never forgotten, and reach at most a minute ahead" 
   expect not is_allowed("key:window", state => state.reported_until.remove("window"))
   expect not is_allowed("key:window", state => state.tallies.remove(("spring", "window")))
 }
+
+type Day = Int where 0 <= it <= 4
+type Instant = Int where 0 <= it <= 5 * 86_400
+data Drawn { last_day: Day, is_stopped: Bool, is_here: Bool? }
+
+test "every campaign that could still play in a store is found, whatever its zone" (
+  drawn: List<Drawn>,
+  instant: Instant,
+) {
+  var state = State {}
+  time_zone: Text = each("Etc/GMT+12", "America/New_York", "UTC", "Etc/GMT-14")
+  state.stores.put("here", Store { name: "Here", time_zone })
+  for at, each in drawn {
+    var campaign = sample_campaign()
+    campaign.terms.schedule = Schedule {
+      ..sample_schedule(),
+      last_day: Date.from_day_number(each.last_day),
+    }
+
+    if each.is_stopped { campaign.stopped_at = Moment.epoch() }
+    if each.is_here == true { campaign.terms.stores = ["there", "here"] }
+    if each.is_here == false { campaign.terms.stores = ["there"] }
+    state.campaigns.put("{at}", campaign)
+  }
+
+  now = Moment.from_seconds(instant)
+  today = state.zone_of("here").to_local(now).date.day_number()
+  found = state.campaigns_in("here", now).map(((id, _)) => id)
+  for at, each in drawn {
+    if today > each.last_day { continue }
+    expect found.has("{at}") == (not each.is_stopped and each.is_here != false)
+  }
+}
