@@ -33,9 +33,8 @@ fn set_up_store(name: Str) -> Customer {
 
   // Rivalries are the whole chain's, so a shared category would rightly change both stores' loops.
   campaign = Booking { advertiser: add_advertiser(mia, name), store }.book(mia)
-  _ = max.post("/stores/{store}/notices", notice_body("Hello from {name}", "b", [
-    ("08:00", "20:00"),
-  ]))
+  notice = notice_body("Hello from {name}", "b", [("08:00", "20:00")])
+  _ = max.post("/stores/{store}/notices", notice.replace("b.mp4", "{name}.mp4"))
   confirm_files(screen, ["a"])
   _ = screen.get("/screen/loop?after=none")
   _ = max.get("/screens/{screen_id}/loop?after=none")
