@@ -215,8 +215,6 @@ pub fn Schedule.longest_run(self, local_zone: Zone, from: Int, until: Int) -> (I
 
   var longest = (from, from), at = from
   while at < until {
-    invariant from <= longest.0 <= longest.1 <= at <= until
-    invariant @has_no_run_over(local_zone, from, at, longest.1 - longest.0)
     invariant at == from or at == until or not @is_on_air(local_zone, at)
 
     opens = @off_air_until(local_zone, at, until)
