@@ -1,15 +1,6 @@
 # Notes
 
 ## Open questions
-SPEC.md is a brief, so each of these is a guess that the owner should confirm.
-
-- **What is promised?** A campaign's share of every second in its dates and local hours, on each
-  screen that it's booked for, even one that's switched off. Stores' opening hours aren't known, so
-  a campaign that's booked through the night falls short on screens that are off at night.
-- **May shares add up to more than 100%?** Yes, since the brief calls them "desired". Each campaign
-  then gets about the same part of its promise, and the report shows the rest as a shortfall. But a
-  share of only a play or so an hour can be met in full, at the others' cost.
-- **Who are rivals?** Two different advertisers who have a category in common.
 - **Do notices or campaigns come first?** Notices, for up to a quarter of the loop. So on a screen
   that's more than 75% booked, notices can cause a shortfall. Clips are never cut, so that can
   start sooner: a loop of 60 seconds with a notice of 10 has room for only one clip of 30.
@@ -19,15 +10,6 @@ SPEC.md is a brief, so each of these is a guess that the owner should confirm.
 - **May make-up delay another campaign's share?** No. So on a loop of 60 seconds, beside a clip of
   20 at 60%, a clip of 30 at 10% gets its share but never makes up an outage, though 30% is filler.
   The alternative is to let the other fall behind for a while, and catch up later.
-- **Is spacing kept for a campaign, or for a file?** For a campaign, so two campaigns with the same
-  file can play it twice in a row.
-- **Is the server's clock always right?** Yes. If it's set back an hour and a campaign is then
-  stopped, that hour's promise is lost. The alternative is never to let time go back, which would
-  keep a promise that grew while the clock was wrongly ahead.
-- **What is filler?** Something built into the screen, such as the chain's logo, that needs no
-  download and can be shown for any number of seconds.
-- **Where are the files?** On a web server of the chain's. This service keeps each file's address
-  and SHA-256, and never fetches it. It takes a marketer's word for a clip's length.
 
 ## Rules that must always hold
 1. Clips and filler add up to exactly the loop's length.
@@ -54,16 +36,23 @@ Loops
 - A shortfall is made up on the same screen, in whole plays, at up to twice the usual plays, and
   only within the campaign's dates and hours. What's still missing then stays in the report.
 - When not everything fits, the campaign that has had least of this hour's promise goes first.
+- Shares may add up to more than 100%. Each campaign then gets about the same part of its promise,
+  and the report shows the rest as a shortfall. But a share of only a play or so an hour can be met
+  in full, at the others' cost.
 - The search for an order is greedy, so it can leave out a play that some other order would fit: in a
   nearly full loop with rivals or gaps, or where gaps meet hours that begin or end during the loop.
   Of the orders that it tries, it keeps the one that does best in the order of filling above, even
   if another has less filler.
 - Hours may begin or end during a loop. If they have a break inside one, only the longest part is used.
   Where they end early in a long loop, most of its filler can come in one piece at the end.
+- Filler is built into the screen, such as the chain's logo. It needs no download, and can be shown
+  for any number of seconds.
+- Rivals are two different advertisers who have a category in common.
 - Filler that parts two rivals in a loop is at least 2 seconds. Any other clip or notice parts them too.
 - `min_gap_seconds` runs from the end of a campaign's play to the start of its next. From one loop
   to the next it goes by the reported plays that were counted, and by `after`. So a screen whose
   clock is behind shortens that gap by as much.
+- Spacing is kept for each campaign, so two campaigns with the same file can play it twice in a row.
 - A clip doesn't play on a screen whose loop is shorter than the clip and its gap together.
 - A slot's `until` is at most a day ahead. So a screen that's cut off can show a stopped campaign,
   or newly made rivals together, for that long, and then shows only filler.
@@ -71,8 +60,12 @@ Loops
 Campaigns and reports
 - A campaign can't be edited: stop it and book another. It's refused if its gap leaves no room for
   its share, or if its last day is before yesterday in UTC.
+- A campaign is promised its share of every second in its dates and local hours, on each screen that
+  it's booked for, even one that's switched off. Stores' opening hours aren't known.
 - A promise starts when the campaign is booked or the screen is added, whichever is later, and ends
   when either is stopped or retired. It's rounded down to whole seconds on each screen.
+- The server's clock is taken to be right. If it's set back an hour and a campaign is then stopped,
+  that hour's promise is lost.
 - Only the seconds of a play that fall inside the campaign's booked time count. A play that ends
   more than 60 seconds in the future, or is longer than its clip, doesn't count.
 - Time before the end of a screen's last counted play never counts, so a report that arrives after
@@ -80,6 +73,11 @@ Campaigns and reports
 - A report's shortfall is the sum of its screens' own, so one's extra plays don't offset another's.
 - Stores, advertisers, campaigns and retired screens are kept for good. A store's time zone and a
   screen's loop length can't be changed.
+
+Files
+- Files are on a web server of the chain's. This service keeps each one's address and SHA-256, and
+  never fetches it. It takes a marketer's word for a clip's length.
+- A new key clears a screen's confirmed files.
 
 Limits
 - A loop, a clip or a notice is 1 to 3,600 whole seconds, and a gap is up to 3,600. A share is 0.01% to 100%.
