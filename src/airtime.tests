@@ -1,0 +1,98 @@
+// Follows a screen with a loop of 60 seconds for hours, as it polls with `after` and reports every
+// pass. It's given a State and not a server, so that a test can afford hundreds of passes.
+import time { Date }
+import ./lineup { Preceding }
+import ./media { File }
+import ./schedule { Schedule }
+import ./state { Advertiser, Campaign, Notice, Screen, Share, State, Store, Terms }
+import ./timeline { Seconds }
+
+// The screen confirms its file `late` minutes after the start.
+data Ad { seconds: Seconds, percent: Int, late: Int = 0, is_rival: Bool = false }
+
+// Each campaign's worst and last shortfall at the end of a pass, and the passes in which each
+// notice played.
+data Run { worst: List<Int>, short: List<Int>, shown: List<List<Int>> }
+
+fn hash(number: Int) -> Text { number.zero_pad(64) }
+
+fn booked_state(ads: [Ad], notices: [Seconds], screen: Screen) -> State {
+  schedule = Schedule { first_day: Date.from_day_number(0), last_day: Date.from_day_number(9) }
+  var state = State {}
+  state.stores.put("soho", Store { name: "Soho", time_zone: "UTC" })
+  state.screens.put("window", screen)
+  for at, ad in ads {
+    category: Text = if ad.is_rival { "cola" } else { "other-{at}" }
+    state.advertisers.put("{at}", Advertiser { name: "A brand", categories: [category] })
+    terms = Terms {
+      name: "Spring",
+      advertiser: "{at}",
+      file: File { url: "https://media.example/{at}.mp4", sha256: hash(at) },
+      seconds: ad.seconds,
+      share_percent: Share(ad.percent),
+      schedule,
+    }
+
+    state.campaigns.put("{at}", Campaign { terms, booked_at: screen.added_at })
+  }
+
+  for at, seconds in notices {
+    state.notices.put(("soho", "{at}"), Notice { text: "Hello", seconds, schedule })
+  }
+
+  state
+}
+
+fn number_of(id: Str) -> Int { id.to_int() else panic("each id is a number") }
+
+// It all begins `start` minutes after midnight.
+fn run(ads: [Ad], notices: [Seconds], passes: Int, start: Int = 0) -> Run {
+  var now = 86_400 + 60 * start, after = Preceding.no_campaign
+  screen = Screen {
+    store: "soho",
+    name: "Window",
+    loop_seconds: 60,
+    caller_id: "key:window",
+    added_at: Moment.from_seconds(now),
+  }
+
+  var state = booked_state(ads, notices, screen)
+  var seen = Run { worst: ads.map(_ => 0), short: ads.map(_ => 0), shown: notices.map(_ => List()) }
+  for pass in 0..passes {
+    confirmed = List.filled_by(ads.size, at => at).filter(at => pass >= ads[at].late)
+    state.downloads.put("window", Set.of(confirmed.map(hash)))
+    for slot in lineup.next_loop(state, "window", screen, Moment.from_seconds(now), after) {
+      now += slot.seconds
+      after = :no_campaign
+      match slot.item?.source {
+        some(:campaign(id)) => {
+          var tally = state.tally(id, "window")
+          tally.add(slot.seconds, now)
+          state.tallies.put((id, "window"), tally)
+          after = :campaign(id)
+        }
+        some(:notice(id, _)) => seen.shown[number_of(id)].push(pass)
+        none => {}
+      }
+    }
+
+    for at, ad in ads {
+      seen.short[at] = (pass + 1) * 60 * ad.percent / 100 - state.tally("{at}", "window").delivered
+      seen.worst[at] = max(seen.worst[at], seen.short[at])
+    }
+  }
+
+  seen
+}
+
+// The order of turns starts afresh each hour, so it matters when in the hour the file comes.
+test "on a full screen, a file that's an hour late puts the others at most a little behind" {
+  ads = [
+    Ad { seconds: 30, percent: 10, late: 60 },
+    Ad { seconds: 15, percent: 75 },
+    Ad { seconds: 15, percent: 15 },
+  ]
+
+  seen = run(ads, [], 240, start: each(0, 30))
+  expect seen.worst[1] <= 60 and seen.worst[2] <= 60
+}
