@@ -96,3 +96,31 @@ test "on a full screen, a file that's an hour late puts the others at most a lit
   seen = run(ads, [], 240, start: each(0, 30))
   expect seen.worst[1] <= 60 and seen.worst[2] <= 60
 }
+
+type Minute = Int where 0 <= it <= 59
+type Half = Int where 1 <= it <= 49
+
+// Any mix of these clips can fill a loop, so the screen has time for all of the shares.
+test "on any full screen, one's outage leaves the others at most a little behind" (
+  percents: [Half; 2],
+  is_long: [Bool; 3],
+  late: Minute,
+  start: Minute,
+  late_one: Half,
+) {
+  shares = [percents[0], percents[1], 100 - percents[0] - percents[1]]
+  ads = List.filled_by(3, at => Ad {
+    seconds: if is_long[at] { 30 } else { 15 },
+    percent: shares[at],
+    late: if at == late_one % 3 { late } else { 0 },
+  })
+
+  seen = run(ads, [], 120, start)
+  for at, ad in ads {
+    if ad.late == 0 { expect seen.worst[at] <= a_little(ads, []) }
+  }
+}
+
+fn a_little(ads: [Ad], notices: [Seconds]) -> Int {
+  2 * ((ads.map(ad => ad.seconds) + notices).max() else 0)
+}
