@@ -10,6 +10,11 @@
 - **May make-up delay another campaign's share?** No. So on a loop of 60 seconds, beside a clip of
   20 at 60%, a clip of 30 at 10% gets its share but never makes up an outage, though 30% is filler.
   The alternative is to let the other fall behind for a while, and catch up later.
+- **Who bears the loss when shares of 100% or less don't fit, because of rivals or clips' lengths?**
+  Often one campaign does, where they used to split it. Two rivals with clips of 30 seconds at 50%
+  on a loop of 60 get 100% and 50% of their promises, and not 75% each. Nothing that's saved tells
+  that shortfall from an outage, so rule 8 protects the other one. Splitting it would need a record
+  of why a campaign is short.
 
 ## Rules that must always hold
 1. Clips and filler add up to exactly the loop's length.
@@ -23,6 +28,8 @@
 6. A campaign that falls short is made up in later loops, as far as they have room.
 7. Only marketers change campaigns, only a store's own managers change its notices, and a screen
    speaks only for itself. An admin may do what any person may.
+8. One campaign's make-up never puts another that was up to date more than a little behind: short
+   by more than twice the longest clip or notice that the screen plays.
 
 ## Other rules
 Loops
@@ -35,7 +42,11 @@ Loops
   ahead of its promise sits loops out. A very small share doesn't play in every loop.
 - A shortfall is made up on the same screen, in whole plays, at up to twice the usual plays, and
   only within the campaign's dates and hours. What's still missing then stays in the report.
-- When not everything fits, the campaign that has had least of this hour's promise goes first.
+- When not everything fits, the campaign that has had least of this hour's promise goes first. But
+  if the shares add up to 100% or less, those that are at most a little behind first get the whole
+  plays that they're owed, starting with the one that's short by most.
+- Shares are added up over the campaigns that the screen can play: those with a confirmed file and
+  a clip and gap that fit its loop. One whose hours cover part of the loop counts for that part.
 - Shares may add up to more than 100%. Each campaign then gets about the same part of its promise,
   and the report shows the rest as a shortfall. But a share of only a play or so an hour can be met
   in full, at the others' cost.

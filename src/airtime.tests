@@ -124,3 +124,11 @@ test "on any full screen, one's outage leaves the others at most a little behind
 fn a_little(ads: [Ad], notices: [Seconds]) -> Int {
   2 * ((ads.map(ad => ad.seconds) + notices).max() else 0)
 }
+
+test "campaigns fall behind alike where a notice or rivals' breaks leave too little for them" {
+  rival = Ad { seconds: 15, percent: 50, is_rival: true }
+  expect run([rival, rival], [], 120).short == [900, 900]
+
+  ads = [Ad { seconds: 15, percent: 50 }, Ad { seconds: 15, percent: 35 }]
+  expect run(ads, [10], 180).short == [630, 450]
+}

@@ -98,6 +98,8 @@ fn Poll.for_campaign(self, state: State, id: Str, campaign: Campaign) -> Candida
     due = ledger.seconds_due(campaign, @screen, @local_zone, 0, @now + @screen.loop_seconds)
     candidate.demand is some(asked)
       and asked.share == campaign.terms.share_percent.units
+      and asked.airtime
+        == ledger.seconds_due(campaign, @screen, @local_zone, @now, @now + @screen.loop_seconds)
       and asked.total.promised == due * asked.share / 10_000
       and asked.total.delivered == (state.tallies.row((id, @screen_id))?.delivered else 0)
   }
@@ -122,6 +124,7 @@ fn Poll.for_campaign(self, state: State, id: Str, campaign: Campaign) -> Candida
   end = @now + @screen.loop_seconds
   demand = Demand {
     share: terms.share_percent.units,
+    airtime: ledger.airtime(campaign, @screen, @local_zone, @now, end),
     total: Progress {
       promised: ledger.promised(campaign, @screen, @local_zone, 0, end),
       delivered: tally.delivered,

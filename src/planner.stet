@@ -1,5 +1,7 @@
 // Composes one loop for one screen. It decides which play is added next, until nothing more is
 // wanted or fits.
+part contention
+
 import ./arrangement { Packing }
 import ./timeline {
   Brand, Cue, has_each_campaign_once, is_sound, Item, keeps_rivals_apart, keeps_spacing,
@@ -13,13 +15,50 @@ pub data Progress { promised: Size, delivered: Size }
 
 fn Progress.part_with(self, more: Int) -> F64 { F64(@delivered + more) / F64(max(@promised, 1)) }
 
-pub data Demand { share: Int, total: Progress, this_hour: Progress } where 0 < share <= whole_share
+// `airtime` is the seconds of the new loop that are in the campaign's dates and hours.
+pub data Demand { share: Int, airtime: Size, total: Progress, this_hour: Progress }
+  where 0 < share <= whole_share
+
+// How short the campaign is before the new loop.
+fn Demand.shortfall(self) -> Int {
+  @total.promised - @total.delivered - @share * @airtime / whole_share
+}
+
+fn Demand.usual_plays(self, seconds: Seconds, length: Seconds) -> Int {
+  (@share * length).ceil_div(whole_share * seconds)
+}
 
 // Something that's scheduled on the screen now. A notice has no demand, and wants one play.
 pub data Candidate { item: Item, demand: Demand? = none }
 
-// Plays are added in this order. A notice is `reserved` if it's in the notices' part of the loop.
-type Tier = reserved_notice | share | make_up | extra_notice
+// How short a campaign will be when the new loop ends, if it gets this many plays.
+fn Candidate.shortfall_after(self, plays: Int) -> Int {
+  demand = @demand else return 0
+  demand.total.promised - demand.total.delivered - plays * @item.seconds
+}
+
+// Whether it's a campaign that's short by less than its clip.
+fn Candidate.is_up_to_date(self) -> Bool {
+  @demand is some(demand) and demand.shortfall() < @item.seconds
+}
+
+// The most plays that a campaign may have in one loop.
+fn Candidate.most_plays(self, length: Seconds) -> Int {
+  demand = @demand else return 0
+  min(2 * demand.usual_plays(@item.seconds, length), length / (@item.seconds + @item.min_gap))
+}
+
+// Those of them that it's owed in full by the end of the loop.
+fn Candidate.whole_plays(self, length: Seconds) -> Int {
+  min(max(@shortfall_after(0), 0) / @item.seconds, @most_plays(length))
+}
+
+// Plays are added in this order.
+type Tier = first | reserved_notice | share | make_up | extra_notice
+
+// What goes ahead of its usual tier. `first` is a number of plays for each candidate, and the
+// `reserved` notices are those in the notices' part of the loop.
+data Precedence { first: List<Int>, reserved: Set<Int> }
 
 // Notices come before campaigns for this part of a loop, and after them for the rest.
 pub const notice_percent = 25
@@ -43,7 +82,7 @@ fn Demand.turn(self, seconds: Seconds, length: Seconds, plays: Size) -> Turn? {
     turn.0 == Int(if is_share { Tier.share } else { Tier.make_up })
   }
 
-  usual_plays = (@share * length).ceil_div(whole_share * seconds)
+  usual_plays = @usual_plays(seconds, length)
   planned = plays * seconds
   owed = @total.promised - @total.delivered - planned
   tier: Tier = if plays < usual_plays and owed > 0 {
@@ -83,21 +122,33 @@ fn reserve_notices(candidates: [Candidate], length: Seconds, kept: Int) -> Set<I
   reserved
 }
 
-fn Candidate.turn(self, is_reserved: Bool, length: Seconds, plays: Size) -> Turn? {
-  if @demand is some(demand) { return demand.turn(@item.seconds, length, plays) }
+fn Precedence.turn(self, at: Size, candidate: Candidate, length: Seconds, plays: Size) -> Turn? {
+  if plays < @first[at] {
+    // Notices lead, and then the campaign that's short by most seconds.
+    kind = if candidate.demand is none { 0.0 } else { 1.0 }
+    return (Int(Tier.first), kind, F64(-candidate.shortfall_after(plays)))
+  }
+
+  if candidate.demand is some(demand) { return demand.turn(candidate.item.seconds, length, plays) }
   if plays > 0 { return none }
-  (Int(if is_reserved { Tier.reserved_notice } else { Tier.extra_notice }), 0.0, 0.0)
+  (Int(if @reserved.has(at) { Tier.reserved_notice } else { Tier.extra_notice }), 0.0, 0.0)
 }
 
-// The plays that fit, how many of each candidate's come before make-up, their seconds in each tier,
-// and whether that's all that were wanted.
-data Filled { cues: List<Cue>, due_plays: List<Int>, tier_seconds: List<Int>, has_all: Bool }
+// The plays that fit, how many each candidate has, how many of those come before make-up, their
+// seconds in each tier, and whether that's all that were wanted.
+data Filled {
+  cues: List<Cue>,
+  plays: List<Size>,
+  due_plays: List<Int>,
+  tier_seconds: List<Int>,
+  has_all: Bool,
+}
 
 // Within a tier, a candidate with a lower rank goes first, whatever its turn.
 fn fill(
   stage: Stage,
   candidates: [Candidate],
-  reserved: Set<Int>,
+  precedence: Precedence,
   packing: Packing,
   ranks: [Int],
 ) -> Filled {
@@ -106,7 +157,7 @@ fn fill(
   var plays = List.filled(candidates.size, Size(0))
   var due_plays = List.filled(candidates.size, 0)
   var turns =
-    List.filled_by(candidates.size, at => candidates[at].turn(reserved.has(at), stage.length, 0))
+    List.filled_by(candidates.size, at => precedence.turn(at, candidates[at], stage.length, 0))
   var cues = List<Cue>(), tier_seconds = List.filled(Tier.all.size, 0), has_all = true
   while next_turn(turns, ranks) is some((at, tier)) {
     if arrangement.with_play(stage, cues, at, packing) is some(more) {
@@ -114,14 +165,14 @@ fn fill(
       plays[at] += 1
       if tier < Int(Tier.make_up) { due_plays[at] += 1 }
       tier_seconds[tier] += candidates[at].item.seconds
-      turns[at] = candidates[at].turn(reserved.has(at), stage.length, plays[at])
+      turns[at] = precedence.turn(at, candidates[at], stage.length, plays[at])
     } else {
       turns[at] = none
       has_all = false
     }
   }
 
-  Filled { cues, due_plays, tier_seconds, has_all }
+  Filled { cues, plays, due_plays, tier_seconds, has_all }
 }
 
 // Returns the candidate that goes next, and its tier.
@@ -138,22 +189,22 @@ fn next_turn(turns: [Turn?], ranks: [Int]) -> (Size, Int)? {
 }
 
 // Tries up to three ways to fill the loop, until one fits all that's wanted.
-fn best_fill(stage: Stage, candidates: [Candidate], reserved: Set<Int>) -> Filled {
+fn best_fill(stage: Stage, candidates: [Candidate], precedence: Precedence) -> Filled {
   claim is_sound(stage, result.cues)
 
   unranked = List.filled(candidates.size, 0)
-  var best = fill(stage, candidates, reserved, :spread, unranked)
+  var best = fill(stage, candidates, precedence, :spread, unranked)
   if best.has_all { return best }
 
   // The tiers are compared in order, since a fuller loop may have given up a share for make-up.
-  tight = fill(stage, candidates, reserved, :tight, unranked)
+  tight = fill(stage, candidates, precedence, :tight, unranked)
   if tight.tier_seconds > best.tier_seconds { best = tight }
 
   // Clips that could go anywhere may have crowded out one that has only part of the loop. Letting
   // it go first is out of turn, so that mustn't cost anyone a play that's due.
   spans = stage.items.map(item => min(item.lasts, stage.length) - item.wait)
   if best.has_all or spans.min() == spans.max() { return best }
-  narrow_first = fill(stage, candidates, reserved, :tight, spans)
+  narrow_first = fill(stage, candidates, precedence, :tight, spans)
   for at, plays in best.due_plays {
     if narrow_first.due_plays[at] < plays { return best }
   }
@@ -190,9 +241,11 @@ pub fn compose(
     keeps_spacing(result, length)
   }
 
-  playable = candidates.filter(each => each.item.file.map(hash => downloaded.has(hash)) else true)
+  playable = candidates.filter(each => {
+    each.item.seconds + each.item.min_gap <= length
+      and (each.item.file.map(hash => downloaded.has(hash)) else true)
+  })
+
   stage = Stage(playable.map(each => each.item), length, follows)
-  kept = if notices_give_way { first_clip_seconds(stage, playable) } else { 0 }
-  best = best_fill(stage, playable, reserve_notices(playable, length, kept))
-  stage.slots(arrangement.spread_out(stage, best.cues))
+  stage.slots(arrangement.spread_out(stage, choose_plays(stage, playable, notices_give_way).cues))
 }

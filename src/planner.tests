@@ -16,6 +16,7 @@ fn ad(
     item: Item { source: :campaign(name), seconds, file: name, brand },
     demand: Demand {
       share: percent * 100,
+      airtime: length,
       total: Progress { promised: 10_000 + behind + due, delivered: 10_000 },
       this_hour: Progress { promised: due, delivered: 0 },
     },
@@ -167,6 +168,7 @@ fn long_run(length: Seconds, start: [Candidate], passes: Int = 1) -> List<Int> {
         ..start[at],
         demand: Demand {
           share,
+          airtime: length,
           total: Progress { promised: (now + length) * share / whole_share, delivered: totals[at] },
           this_hour: Progress {
             promised: (now % 3_600 + length) * share / whole_share,
@@ -268,7 +270,7 @@ test "alone, a campaign gets all that it's owed and that its gap has room for" (
   expect plays_of([owed], length) == [min(owed.all_plays(length), room)]
 }
 
-test "without rivals or gaps, a play is left out only if it doesn't fit, and shares come first" (
+test "without rivals or gaps, a play is left out only if it doesn't fit, and make-up costs little" (
   length: LongLoop,
   drawn: Few,
 ) {
@@ -280,9 +282,15 @@ test "without rivals or gaps, a play is left out only if it doesn't fit, and sha
     busy_with_shares += min(plays[at], each.share_plays(length)) * each.seconds
   }
 
+  longest = owed.map(each => each.seconds).max() else 0
+  is_overbooked = owed.filter(each => each.seconds <= length).sum(each => each.percent) > 100
   for at, each in owed {
     if plays[at] < each.all_plays(length) { expect busy + each.seconds > length }
-    if plays[at] < each.share_plays(length) { expect busy_with_shares + each.seconds > length }
+    if plays[at] < each.share_plays(length) {
+      short = each.seconds_owed(length) - plays[at] * each.seconds
+      may_give_way = not is_overbooked and (each.behind > 0 or short <= 2 * longest)
+      expect busy_with_shares + each.seconds > length or may_give_way
+    }
   }
 }
 
@@ -294,6 +302,7 @@ fn share_seconds(owed: [Owed], length: Seconds, behind: fn(Owed) -> Int) -> Int 
     candidate = owed[at].candidate(at, length)
     demand = Demand {
       share: owed[at].percent * 100,
+      airtime: length,
       total: Progress {
         promised: owed[at].usual_plays(length) * owed[at].seconds + behind(owed[at]),
         delivered: 0,
@@ -304,18 +313,46 @@ fn share_seconds(owed: [Owed], length: Seconds, behind: fn(Owed) -> Int) -> Int 
     Candidate { ..candidate, demand }
   })
 
-  slots = with_all_files(length, candidates)
+  plays = plays_in_turn(length, candidates)
   List
-    .filled_by(
-      owed.size,
-      at => min(seconds_of(slots, "{at}"), owed[at].usual_plays(length) * owed[at].seconds),
-    )
+    .filled_by(owed.size, at => min(plays[at], owed[at].usual_plays(length)) * owed[at].seconds)
     .sum()
 }
 
-test "making up shortfalls takes no seconds from shares" (length: LongLoop, owed: Few) {
+// The plays that each candidate gets if none goes ahead of its turn.
+fn plays_in_turn(length: Seconds, candidates: [Candidate]) -> List<Size> {
+  stage = Stage(candidates.map(each => each.item), length, [])
+  best_fill(stage, candidates, Precedence { first: candidates.map(_ => 0), reserved: Set() }).plays
+}
+
+test "in its turn, make-up takes no seconds from shares" (length: LongLoop, owed: Few) {
   expect share_seconds(owed, length, each => each.behind.abs())
     == share_seconds(owed, length, _ => 0)
+}
+
+test "whoever goes out of turn, a campaign that was up to date is left at most a little behind" (
+  length: LongLoop,
+  owed: Few,
+) {
+  longest = owed.map(each => each.seconds).max() else 0
+  plays = plays_of(owed, length)
+  in_turn = plays_in_turn(length, List.filled_by(owed.size, at => owed[at].candidate(at, length)))
+  for at, each in owed {
+    if each.behind <= 0 and plays[at] < in_turn[at] {
+      expect each.seconds_owed(length) - plays[at] * each.seconds <= 2 * longest
+    }
+  }
+}
+
+test "a new order isn't chosen if it fits much less of a campaign that's up to date" {
+  owed = [
+    Owed { advertiser: 1, seconds: 5, percent: 11, min_gap: none, behind: 0 },
+    Owed { advertiser: 1, seconds: 1, percent: 1, min_gap: none, behind: 3 },
+    Owed { advertiser: 0, seconds: 9, percent: 36, min_gap: none, behind: 5 },
+    Owed { advertiser: 1, seconds: 5, percent: 38, min_gap: 4, behind: 6 },
+  ]
+
+  expect 5 * plays_of(owed, 282)[0] >= owed[0].seconds_owed(282) - 2 * 9
 }
 
 test "a tighter order isn't chosen if it trades a share for make-up" {

@@ -68,6 +68,8 @@ pub fn Stage.break_between(self, a: Size, b: Size) -> Int {
   if @clashes[a][b] { rival_break } else { 0 }
 }
 
+pub fn Stage.has_rivals(self) -> Bool { @clashes.any(row => row.has(true)) }
+
 // One play of `Stage.items[item]`, in seconds from the start of the loop.
 pub data Cue { item: Size, start: Int, end: Int }
 
