@@ -132,3 +132,20 @@ test "campaigns fall behind alike where a notice or rivals' breaks leave too lit
   ads = [Ad { seconds: 15, percent: 50 }, Ad { seconds: 15, percent: 35 }]
   expect run(ads, [10], 180).short == [630, 450]
 }
+
+test "a shortfall is made up although its clip doesn't fit beside another's share" {
+  is_rival = each(false, true)
+  ads = [
+    Ad { seconds: 30, percent: 10, late: 60, is_rival },
+    Ad { seconds: 20, percent: 60, is_rival },
+  ]
+  seen = run(ads, [], 240, start: each(0, 30))
+  expect seen.short[0] <= 60 and seen.worst[1] <= 60
+}
+
+test "a short notice goes on appearing while a shortfall is made up" {
+  quarter = Ad { seconds: 15, percent: 25 }
+  seen = run([Ad { seconds: 30, percent: 10, late: 60 }, quarter, quarter], [10], 240)
+  expect seen.short[0] <= 60 and seen.worst[1] <= 60 and seen.worst[2] <= 60
+  expect seen.shown[0].count(pass => pass >= 60) >= 45
+}
