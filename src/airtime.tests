@@ -149,3 +149,24 @@ test "a short notice goes on appearing while a shortfall is made up" {
   expect seen.short[0] <= 60 and seen.worst[1] <= 60 and seen.worst[2] <= 60
   expect seen.shown[0].count(pass => pass >= 60) >= 45
 }
+
+type Fifth = Int where 1 <= it <= 20
+type Clip = Int where 5 <= it <= 60
+type Third = Int where 1 <= it <= 35
+
+// A campaign whose share would be met if it had this part of the loops to itself, and filled them.
+fn needing(percent_of_loops: Int, seconds: Seconds) -> Ad {
+  Ad { seconds, percent: max(percent_of_loops * (60 / seconds * seconds) / 60, 1) }
+}
+
+// The loops that the other doesn't need are enough for the late one, even at twice its usual plays.
+test "whatever the clips' lengths, spare loops make up an outage at little cost to another" (
+  late_one: (Fifth, Clip),
+  other: (Third, Clip),
+  late: Third,
+  start: Minute,
+) {
+  ads = [Ad { ..needing(late_one.0, late_one.1), late }, needing(other.0, other.1)]
+  seen = run(ads, [], 210, start)
+  expect seen.short[0] <= a_little(ads, []) and seen.worst[1] <= a_little(ads, [])
+}
