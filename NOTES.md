@@ -7,9 +7,6 @@
 - **Should a notice that's longer than a quarter of the loop ever displace a campaign?** No. It only
   gets spare time, so one of 20 seconds never shows on a loop of 60 whose clips always take 45.
   The alternative is to give it some loops, at the campaigns' cost.
-- **May make-up delay another campaign's share?** No. So on a loop of 60 seconds, beside a clip of
-  20 at 60%, a clip of 30 at 10% gets its share but never makes up an outage, though 30% is filler.
-  The alternative is to let the other fall behind for a while, and catch up later.
 - **Who bears the loss when shares of 100% or less don't fit, because of rivals or clips' lengths?**
   Often one campaign does, where they used to split it. Two rivals with clips of 30 seconds at 50%
   on a loop of 60 get 100% and 50% of their promises, and not 75% each. Nothing that's saved tells
@@ -25,7 +22,7 @@
    play than its spacing allows.
 5. No second of a screen's time is counted as delivered twice, and what was promised or delivered
    is never rewritten.
-6. A campaign that falls short is made up in later loops, as far as they have room.
+6. Spare time goes to shortfalls before it goes to filler, within the limits in README.md.
 7. Only marketers change campaigns, only a store's own managers change its notices, and a screen
    speaks only for itself. An admin may do what any person may.
 8. One campaign's make-up never puts another that was up to date more than a little behind: short
@@ -42,6 +39,8 @@ Loops
   ahead of its promise sits loops out. A very small share doesn't play in every loop.
 - A shortfall is made up on the same screen, in whole plays, at up to twice the usual plays, and
   only within the campaign's dates and hours. What's still missing then stays in the report.
+- Make-up that doesn't fit may take time from other campaigns, which catch up in later loops. If
+  they can't lend enough, one that's short by part of a clip has that play early, in place of filler.
 - When not everything fits, the campaign that has had least of this hour's promise goes first. But
   if the shares add up to 100% or less, those that are at most a little behind first get the whole
   plays that they're owed, starting with the one that's short by most.

@@ -170,3 +170,18 @@ test "whatever the clips' lengths, spare loops make up an outage at little cost 
   seen = run(ads, [], 210, start)
   expect seen.short[0] <= a_little(ads, []) and seen.worst[1] <= a_little(ads, [])
 }
+
+test "on a full screen, a campaign that's far behind still has its own share" {
+  ads = [
+    Ad { seconds: 30, percent: 10, late: 60 },
+    Ad { seconds: 15, percent: 75 },
+    Ad { seconds: 15, percent: 15 },
+  ]
+
+  expect run(ads, [], 240, start: each(0, 30)).short[0] <= 360
+}
+
+test "a campaign that's always part of a clip behind gets ahead, so that it can lend" {
+  seen = run([Ad { seconds: 20, percent: 15, late: 30 }, Ad { seconds: 15, percent: 65 }], [], 240)
+  expect seen.short[0] <= 40 and seen.worst[1] <= 40
+}

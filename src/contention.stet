@@ -89,14 +89,107 @@ fn with_shares_kept(
   kept
 }
 
+fn longest_clip(candidates: [Candidate]) -> Int {
+  candidates.map(each => if each.demand is none { 0 } else { Int(each.item.seconds) }).max() else 0
+}
+
+// The fewest of these plays that a campaign has to keep when it lends time. It may be left short by
+// `longest`. The other half of "a little behind" is for waiting its turn in later loops.
+fn Candidate.plays_to_keep(self, plays: Size, longest: Size) -> Int {
+  claim result == plays or @shortfall_after(result) <= longest
+
+  min(plays, max(@shortfall_after(0) - longest, 0).ceil_div(@item.seconds))
+}
+
+// Fills the loop again, with another play for at least one of the borrowers. That may take time
+// from the `lenders`, and from nobody else. Returns none if no such loop was found.
+fn borrow(
+  stage: Stage,
+  candidates: [Candidate],
+  reserved: Set<Int>,
+  usual: Filled,
+  borrowers: Set<Int>,
+  lenders: [Bool],
+  longest: Size,
+) -> Filled? {
+  claim if result is some(filled) {
+    is_sound(stage, filled.cues) and every at in 0..candidates.size {
+      filled.plays[at] >= usual.plays[at]
+        or (lenders[at] and candidates[at].shortfall_after(filled.plays[at]) <= longest)
+    }
+  }
+
+  if borrowers.is_empty() { return none }
+  first = List.filled_by(candidates.size, at => {
+    if lenders[at] {
+      candidates[at].plays_to_keep(usual.plays[at], longest)
+    } else {
+      usual.plays[at]
+    }
+  })
+
+  filled = best_fill(stage, candidates, Precedence { first, borrowers, reserved })
+  if filled.has_at_least(first) and borrowers.any(at => filled.plays[at] > usual.plays[at]) {
+    filled
+  } else {
+    none
+  }
+}
+
+// Lets a campaign that's a whole clip short borrow from those that have had all that they're owed.
+fn with_make_up(
+  stage: Stage,
+  candidates: [Candidate],
+  reserved: Set<Int>,
+  usual: Filled,
+) -> Filled? {
+  claim if result is some(filled) { is_sound(stage, filled.cues) }
+
+  var borrowers = Set<Int>()
+  for at, each in candidates {
+    if not each.is_up_to_date() and usual.plays[at] < each.whole_plays(stage.length) {
+      borrowers.add(at)
+    }
+  }
+
+  if borrowers.is_empty() { return none }
+  lenders = List.filled_by(candidates.size, at => not borrowers.has(at) and not reserved.has(at))
+  borrow(stage, candidates, reserved, usual, borrowers, lenders, longest_clip(candidates))
+    else with_lenders_ahead(stage, candidates, reserved, usual, lenders)
+}
+
+// When nobody can lend enough, a lender that's short by part of a clip has that play in what would
+// be filler. Then it can lend in a later loop.
+fn with_lenders_ahead(
+  stage: Stage,
+  candidates: [Candidate],
+  reserved: Set<Int>,
+  usual: Filled,
+  lenders: [Bool],
+) -> Filled? {
+  claim if result is some(filled) { is_sound(stage, filled.cues) }
+
+  var early = Set<Int>()
+  for at, each in candidates {
+    plays = usual.plays[at]
+    if lenders[at] and each.shortfall_after(plays) > 0 and plays < each.most_plays(stage.length) {
+      early.add(at)
+    }
+  }
+
+  borrow(stage, candidates, reserved, usual, early, lenders.map(_ => false), 0)
+}
+
 fn choose_plays(stage: Stage, candidates: [Candidate], notices_give_way: Bool) -> Filled {
   claim is_sound(stage, result.cues)
 
   kept = if notices_give_way { first_clip_seconds(stage, candidates) } else { 0 }
   reserved = reserve_notices(candidates, stage.length, kept)
   nobody = List.filled(candidates.size, 0)
-  usual = best_fill(stage, candidates, Precedence { first: nobody, reserved })
+  var usual = best_fill(stage, candidates, Precedence { first: nobody, reserved })
   if usual.has_all or booked(candidates) > stage.length * whole_share { return usual }
 
-  with_shares_kept(stage, candidates, reserved, usual)
+  usual = with_shares_kept(stage, candidates, reserved, usual)
+  if usual.campaign_seconds(candidates) == stage.length { return usual }
+  with_make_up(stage, candidates, reserved, usual) else usual
 }

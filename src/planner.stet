@@ -54,11 +54,11 @@ fn Candidate.whole_plays(self, length: Seconds) -> Int {
 }
 
 // Plays are added in this order.
-type Tier = first | reserved_notice | share | make_up | extra_notice
+type Tier = first | borrowed | reserved_notice | share | make_up | extra_notice
 
-// What goes ahead of its usual tier. `first` is a number of plays for each candidate, and the
-// `reserved` notices are those in the notices' part of the loop.
-data Precedence { first: List<Int>, reserved: Set<Int> }
+// What goes ahead of its usual tier. `first` is a number of plays for each candidate, and each of
+// the `borrowers` has one more after those. The `reserved` notices are in their part of the loop.
+data Precedence { first: List<Int>, borrowers: Set<Int> = Set(), reserved: Set<Int> }
 
 // Notices come before campaigns for this part of a loop, and after them for the rest.
 pub const notice_percent = 25
@@ -123,10 +123,12 @@ fn reserve_notices(candidates: [Candidate], length: Seconds, kept: Int) -> Set<I
 }
 
 fn Precedence.turn(self, at: Size, candidate: Candidate, length: Seconds, plays: Size) -> Turn? {
-  if plays < @first[at] {
+  if plays < @first[at] or (plays == @first[at] and @borrowers.has(at)) {
+    tier: Tier = if plays < @first[at] { :first } else { :borrowed }
+
     // Notices lead, and then the campaign that's short by most seconds.
     kind = if candidate.demand is none { 0.0 } else { 1.0 }
-    return (Int(Tier.first), kind, F64(-candidate.shortfall_after(plays)))
+    return (Int(tier), kind, F64(-candidate.shortfall_after(plays)))
   }
 
   if candidate.demand is some(demand) { return demand.turn(candidate.item.seconds, length, plays) }

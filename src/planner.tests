@@ -256,7 +256,14 @@ test "with room to spare, each campaign gets its share and its make-up, and no m
   owed: Few,
 ) {
   (plays, wanted) = (plays_of(owed, length), owed.map(each => each.all_plays(length)))
-  for at in 0..owed.size { expect plays[at] <= wanted[at] }
+  for at, each in owed {
+    // While another goes without, one that's short by part of a clip may have that play early.
+    may_be_early = plays[at] == wanted[at] + 1
+      and wanted[at] * each.seconds < each.seconds_owed(length)
+      and plays[at] <= 2 * each.usual_plays(length)
+      and List.filled_by(owed.size, other => plays[other] < wanted[other]).has(true)
+    expect plays[at] <= wanted[at] or may_be_early
+  }
 
   needed = owed.sum(each => each.all_plays(length) * (each.seconds + max(each.min_gap else 0, 2)))
   if needed <= length { expect plays == wanted }
