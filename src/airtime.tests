@@ -185,3 +185,19 @@ test "a campaign that's always part of a clip behind gets ahead, so that it can 
   seen = run([Ad { seconds: 20, percent: 15, late: 30 }, Ad { seconds: 15, percent: 65 }], [], 240)
   expect seen.short[0] <= 40 and seen.worst[1] <= 40
 }
+
+test "a short notice sits out loops so that two long clips get their shares" {
+  ad = Ad { seconds: 30, percent: 35 }
+  seen = run([ad, ad], [10], 240)
+  expect seen.short.all(seconds => seconds <= 120) and seen.shown[0].size >= 60
+}
+
+test "a short notice is in every loop if the campaigns don't need its time, or book over 75%" {
+  quarter = Ad { seconds: 15, percent: 25 }
+  seen = run([quarter, quarter], [10], 60)
+  expect seen.worst == [0, 0] and seen.short == [0, 0] and seen.shown[0].size == 60
+
+  for percents in [[50, 50], [38, 38], [10, 10]] {
+    expect run(percents.map(percent => Ad { seconds: 30, percent }), [10], 60).shown[0].size == 60
+  }
+}
