@@ -201,3 +201,16 @@ test "a short notice is in every loop if the campaigns don't need its time, or b
     expect run(percents.map(percent => Ad { seconds: 30, percent }), [10], 60).shown[0].size == 60
   }
 }
+
+type Brief = Int where 1 <= it <= 15
+
+test "if three loops in four can meet the shares, they do, and a short notice has the fourth" (
+  clips: [(Third, Clip); 2],
+  notice: Brief,
+  start: Minute,
+) {
+  ads = clips.map(((loops, seconds)) => needing(loops, seconds))
+  seen = run(ads, [notice], 120, start: 4 * start)
+  longest = a_little(ads, [notice]) / 2
+  expect seen.worst.all(seconds => seconds <= 3 * longest) and seen.shown[0].size >= 30
+}
