@@ -1,9 +1,6 @@
 # Notes
 
 ## Open questions
-- **Do notices or campaigns come first?** Notices, for up to a quarter of the loop. So on a screen
-  that's more than 75% booked, notices can cause a shortfall. Clips are never cut, so that can
-  start sooner: a loop of 60 seconds with a notice of 10 has room for only one clip of 30.
 - **Should a notice that's longer than a quarter of the loop ever displace a campaign?** No. It only
   gets spare time, so one of 20 seconds never shows on a loop of 60 whose clips always take 45.
   The alternative is to give it some loops, at the campaigns' cost.
@@ -33,8 +30,10 @@ Loops
 - A loop is filled in this order: notices up to a quarter of it, campaigns' shares, make-up plays,
   the remaining notices, and filler. A notice plays once in a loop, and they take turns at random
   when they don't all fit.
-- If the campaign that goes first has a clip too long to fit beside the notices, they give way to
-  it in three loops out of four, at random.
+- In one loop of every four, chosen at random, notices have their quarter whatever it costs. In the
+  other three they give way to the campaign that goes first, if its clip is too long to fit beside
+  them. If the shares add up to 75% or less, they also give way there to any campaign that would be
+  left short by the longest clip or more. Above 75%, they can cause a shortfall.
 - Clips are never cut, so a share is rounded up to whole plays in a loop, and a campaign that's
   ahead of its promise sits loops out. A very small share doesn't play in every loop.
 - A shortfall is made up on the same screen, in whole plays, at up to twice the usual plays, and

@@ -214,3 +214,8 @@ test "if three loops in four can meet the shares, they do, and a short notice ha
   longest = a_little(ads, [notice]) / 2
   expect seen.worst.all(seconds => seconds <= 3 * longest) and seen.shown[0].size >= 30
 }
+
+test "at exactly 75%, a clip that fills the loop has its share and a notice has the rest" {
+  seen = run([Ad { seconds: 60, percent: 75 }], [10], 120)
+  expect seen.short == [0] and seen.shown[0].size == 30
+}

@@ -184,10 +184,19 @@ fn choose_plays(stage: Stage, candidates: [Candidate], notices_give_way: Bool) -
   claim is_sound(stage, result.cues)
 
   kept = if notices_give_way { first_clip_seconds(stage, candidates) } else { 0 }
-  reserved = reserve_notices(candidates, stage.length, kept)
+  var reserved = reserve_notices(candidates, stage.length, kept)
   nobody = List.filled(candidates.size, 0)
   var usual = best_fill(stage, candidates, Precedence { first: nobody, reserved })
   if usual.has_all or booked(candidates) > stage.length * whole_share { return usual }
+
+  // A campaign that's short by less than a clip may just be waiting its turn, so notices can stay.
+  owed = candidates.map(each => each.whole_plays(stage.length))
+  may_sit_out =
+    notices_give_way and reserved.size > 0 and is_lightly_booked(candidates, stage.length)
+  if may_sit_out and usual.leaves_short(candidates, owed, longest_clip(candidates)) {
+    reserved = Set()
+    usual = best_fill(stage, candidates, Precedence { first: nobody, reserved })
+  }
 
   usual = with_shares_kept(stage, candidates, reserved, usual)
   if usual.campaign_seconds(candidates) == stage.length { return usual }

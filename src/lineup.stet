@@ -192,11 +192,14 @@ fn Poll.notices(self, state: State) -> List<Candidate> {
   notices
 }
 
-// Where notices and a long clip can't share a loop, the notices have their part of the loops
-// instead. That's by chance, since a fixed cycle could fall into step with a screen's polls.
+// Where notices and clips can't share a loop, the notices have one loop of every four instead.
+// Which one is by chance, since a fixed cycle could fall into step with a screen's polls.
 fn Poll.notices_give_way(self) -> Bool {
-  var rng = random.new(~u64.wrap(@now))  // The shuffle's seed would favor some notices.
-  rng.below(100) >= planner.notice_percent
+  (number, cycle) = (@now.floor_div(@screen.loop_seconds), 100 / planner.notice_percent)
+
+  // The shuffle's seed would favor some notices.
+  var rng = random.new(~u64.wrap(number.floor_div(cycle)))
+  rng.below(cycle) != number.floor_mod(cycle)
 }
 
 // Returns the id of one of this advertiser's rivals, if it has any.

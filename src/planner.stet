@@ -215,7 +215,8 @@ fn best_fill(stage: Stage, candidates: [Candidate], precedence: Precedence) -> F
 }
 
 // `downloaded` has the hashes that the screen has confirmed, and `follows` has the advertisers who
-// may be on it just before this loop. With `notices_give_way`, notices leave room for one clip.
+// may be on it just before this loop. Without `notices_give_way`, it's the notices' turn, and they
+// have their part of the loop whatever that costs.
 pub fn compose(
   length: Seconds,
   candidates: [Candidate],
