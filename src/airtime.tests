@@ -219,3 +219,19 @@ test "at exactly 75%, a clip that fills the loop has its share and a notice has 
   seen = run([Ad { seconds: 60, percent: 75 }], [10], 120)
   expect seen.short == [0] and seen.shown[0].size == 30
 }
+
+test "a long notice gets turns, although the shares never leave room for it in one loop" {
+  seen = run([Ad { seconds: 15, percent: 25 }, Ad { seconds: 15, percent: 50 }], [20], 180)
+  expect seen.shown[0].size >= 30 and seen.worst.all(seconds => seconds <= 40)
+}
+
+test "a short notice takes turns with a long one" {
+  seen = run([Ad { seconds: 30, percent: 50 }], [15, 20], 180)
+  expect seen.shown.all(passes => passes.size >= 30) and seen.worst[0] <= 60
+}
+
+test "on a full screen, a long notice puts nobody more than a little behind" {
+  half = Ad { seconds: 15, percent: 50 }
+  expect run([half, half], [20], 180).worst.all(seconds => seconds <= 40)
+  expect run([half, half], [10], 180).shown[0].size == 180
+}
