@@ -235,3 +235,16 @@ test "on a full screen, a long notice puts nobody more than a little behind" {
   expect run([half, half], [20], 180).worst.all(seconds => seconds <= 40)
   expect run([half, half], [10], 180).shown[0].size == 180
 }
+
+type Long = Int where 16 <= it <= 60
+type Part = Int where 1 <= it <= 30
+
+test "whatever its length, a long notice has some of the spare loops, at little cost to anyone" (
+  clips: [(Part, Clip); 2],
+  notice: Long,
+  start: Minute,
+) {
+  ads = clips.map(((loops, seconds)) => needing(loops, seconds))
+  seen = run(ads, [notice], 120, start)
+  expect seen.shown[0].size >= 12 and seen.worst.all(seconds => seconds <= a_little(ads, [notice]))
+}
