@@ -1,9 +1,6 @@
 # Notes
 
 ## Open questions
-- **Should a notice that's longer than a quarter of the loop ever displace a campaign?** No. It only
-  gets spare time, so one of 20 seconds never shows on a loop of 60 whose clips always take 45.
-  The alternative is to give it some loops, at the campaigns' cost.
 - **Who bears the loss when shares of 100% or less don't fit, because of rivals or clips' lengths?**
   Often one campaign does, where they used to split it. Two rivals with clips of 30 seconds at 50%
   on a loop of 60 get 100% and 50% of their promises, and not 75% each. Nothing that's saved tells
@@ -19,11 +16,12 @@
    play than its spacing allows.
 5. No second of a screen's time is counted as delivered twice, and what was promised or delivered
    is never rewritten.
-6. Spare time goes to shortfalls before it goes to filler, within the limits in README.md.
+6. Spare time goes to shortfalls, and then to notices that are waiting, before it goes to filler,
+   within the limits in README.md.
 7. Only marketers change campaigns, only a store's own managers change its notices, and a screen
    speaks only for itself. An admin may do what any person may.
-8. One campaign's make-up never puts another that was up to date more than a little behind: short
-   by more than twice the longest clip or notice that the screen plays.
+8. One campaign's make-up, or a long notice, never puts a campaign that was up to date more than a
+   little behind: short by more than twice the longest clip or notice that the screen plays.
 
 ## Other rules
 Loops
@@ -34,6 +32,9 @@ Loops
   other three they give way to the campaign that goes first, if its clip is too long to fit beside
   them. If the shares add up to 75% or less, they also give way there to any campaign that would be
   left short by the longest clip or more. Above 75%, they can cause a shortfall.
+- A notice that's longer than a quarter of the loop may take time from campaigns that are up to
+  date, and takes turns with shorter notices, even above 75%. On a fully booked screen it only
+  gets time that would be filler.
 - Clips are never cut, so a share is rounded up to whole plays in a loop, and a campaign that's
   ahead of its promise sits loops out. A very small share doesn't play in every loop.
 - A shortfall is made up on the same screen, in whole plays, at up to twice the usual plays, and

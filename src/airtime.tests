@@ -248,3 +248,14 @@ test "whatever its length, a long notice has some of the spare loops, at little 
   seen = run(ads, [notice], 120, start)
   expect seen.shown[0].size >= 12 and seen.worst.all(seconds => seconds <= a_little(ads, [notice]))
 }
+
+test "a long notice waits until a shortfall has been made up" {
+  ads = [Ad { seconds: 30, percent: 25, late: 20 }, Ad { seconds: 15, percent: 50 }]
+  seen = run(ads, [40], 120)
+  expect not seen.shown[0].any(pass => 20 <= pass < 38) and seen.shown[0].any(pass => pass > 60)
+}
+
+test "a notice that's longer than the loop never plays, and costs nobody anything" {
+  seen = run([Ad { seconds: 15, percent: 50 }], [61, 40], 60)
+  expect seen.shown[0].is_empty() and seen.shown[1].size >= 10 and seen.worst[0] <= 40
+}

@@ -12,9 +12,19 @@ fn is_lightly_booked(candidates: [Candidate], length: Seconds) -> Bool {
   100 * booked(candidates) <= (100 - notice_percent) * length * whole_share
 }
 
-// "A little behind" is twice this many seconds.
-fn longest_play(candidates: [Candidate]) -> Int {
-  candidates.map(each => Int(each.item.seconds)).max() else 0
+fn is_fully_booked(candidates: [Candidate], length: Seconds) -> Bool {
+  booked(candidates) >= length * whole_share
+}
+
+fn Candidate.is_long_notice(self, length: Seconds) -> Bool {
+  @demand is none and 100 * @item.seconds > notice_percent * length
+}
+
+// "A little behind" is twice this many seconds. A notice that gets no turns doesn't count.
+fn longest_play(candidates: [Candidate], length: Seconds) -> Int {
+  is_full = is_fully_booked(candidates, length)
+  counted = candidates.filter(each => not (is_full and each.is_long_notice(length)))
+  counted.map(each => Int(each.item.seconds)).max() else 0
 }
 
 fn Filled.campaign_seconds(self, candidates: [Candidate]) -> Int {
@@ -54,11 +64,11 @@ fn with_shares_kept(
   claim is_sound(stage, result.cues)
   claim every at in 0..candidates.size {
     if candidates[at].is_up_to_date() and result.plays[at] < (old usual).plays[at] {
-      candidates[at].shortfall_after(result.plays[at]) <= 2 * longest_play(candidates)
+      candidates[at].shortfall_after(result.plays[at]) <= 2 * longest_play(candidates, stage.length)
     }
   }
 
-  longest = longest_play(candidates)
+  longest = longest_play(candidates, stage.length)
   shortfalls = candidates.filter_map(each => each.demand?.shortfall())
   furthest = shortfalls.filter(seconds => seconds <= 2 * longest).max() else return usual
 
@@ -180,6 +190,31 @@ fn with_lenders_ahead(
   borrow(stage, candidates, reserved, usual, early, lenders.map(_ => false), 0)
 }
 
+// Lets the first long notice that was left out borrow from the notices that are after it in turn,
+// and from campaigns that are up to date. So each loan is made up before the next.
+fn with_long_notice(
+  stage: Stage,
+  candidates: [Candidate],
+  reserved: Set<Int>,
+  usual: Filled,
+  notices_give_way: Bool,
+) -> Filled? {
+  claim if result is some(filled) { is_sound(stage, filled.cues) }
+
+  if is_fully_booked(candidates, stage.length) { return none }
+  notice = try List.filled_by(candidates.size, at => at).find_where(at => {
+    candidates[at].is_long_notice(stage.length) and usual.plays[at] == 0
+  })
+
+  lenders = List.filled_by(candidates.size, at => {
+    if candidates[at].demand is not none { return candidates[at].is_up_to_date() }
+    at > notice and (notices_give_way or not reserved.has(at))
+  })
+
+  longest = max(longest_clip(candidates), candidates[notice].item.seconds)
+  borrow(stage, candidates, reserved, usual, Set.of([notice]), lenders, longest)
+}
+
 fn choose_plays(stage: Stage, candidates: [Candidate], notices_give_way: Bool) -> Filled {
   claim is_sound(stage, result.cues)
 
@@ -200,5 +235,7 @@ fn choose_plays(stage: Stage, candidates: [Candidate], notices_give_way: Bool) -
 
   usual = with_shares_kept(stage, candidates, reserved, usual)
   if usual.campaign_seconds(candidates) == stage.length { return usual }
-  with_make_up(stage, candidates, reserved, usual) else usual
+  with_make_up(stage, candidates, reserved, usual)
+    else with_long_notice(stage, candidates, reserved, usual, notices_give_way)
+    else usual
 }
