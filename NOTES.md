@@ -1,11 +1,7 @@
 # Notes
 
 ## Open questions
-- **Who bears the loss when shares of 100% or less don't fit, because of rivals or clips' lengths?**
-  Often one campaign does, where they used to split it. Two rivals with clips of 30 seconds at 50%
-  on a loop of 60 get 100% and 50% of their promises, and not 75% each. Nothing that's saved tells
-  that shortfall from an outage, so rule 8 protects the other one. Splitting it would need a record
-  of why a campaign is short.
+None.
 
 ## Rules that must always hold
 1. Clips and filler add up to exactly the loop's length.
@@ -18,10 +14,14 @@
    is never rewritten.
 6. Spare time goes to shortfalls, and then to notices that are waiting, before it goes to filler,
    within the limits in README.md.
-7. Only marketers change campaigns, only a store's own managers change its notices, and a screen
-   speaks only for itself. An admin may do what any person may.
+7. Only marketers change campaigns, only a store's own managers change its notices and its hours,
+   and a screen speaks only for itself. An admin may do what any person may.
 8. One campaign's make-up, or a long notice, never puts a campaign that was up to date more than a
-   little behind: short by more than twice the longest clip or notice that the screen plays.
+   little behind: short by more than twice the longest clip or notice that the screen plays. This
+   holds within the limits in README.md.
+9. A campaign is never promised, or sent to play in, a second when its store is closed, except on a
+   screen that's always on.
+10. Changing a store's hours never changes what was promised or delivered before the change.
 
 ## Other rules
 Loops
@@ -38,7 +38,8 @@ Loops
 - Clips are never cut, so a share is rounded up to whole plays in a loop, and a campaign that's
   ahead of its promise sits loops out. A very small share doesn't play in every loop.
 - A shortfall is made up on the same screen, in whole plays, at up to twice the usual plays, and
-  only within the campaign's dates and hours. What's still missing then stays in the report.
+  only within the campaign's dates and hours, while the store is open. It waits through closed time.
+  What's still missing when the campaign ends stays in the report.
 - Make-up that doesn't fit may take time from other campaigns, which catch up in later loops. If
   they can't lend enough, one that's short by part of a clip has that play early, in place of filler.
 - When not everything fits, the campaign that has had least of this hour's promise goes first. But
@@ -49,12 +50,16 @@ Loops
 - Shares may add up to more than 100%. Each campaign then gets about the same part of its promise,
   and the report shows the rest as a shortfall. But a share of only a play or so an hour can be met
   in full, at the others' cost.
+- Where shares of 100% or less can't fit, because of rivals or clips' lengths, one campaign may bear
+  the loss. Two rivals with clips of 30 seconds at 50% on a loop of 60 get 100% and 50% of their
+  promises, and not 75% each.
 - The search for an order is greedy, so it can leave out a play that some other order would fit: in a
   nearly full loop with rivals or gaps, or where gaps meet hours that begin or end during the loop.
   Of the orders that it tries, it keeps the one that does best in the order of filling above, even
   if another has less filler.
-- Hours may begin or end during a loop. If they have a break inside one, only the longest part is used.
-  Where they end early in a long loop, most of its filler can come in one piece at the end.
+- Hours may begin or end during a loop, and a store may open or close. If that leaves a break inside
+  one, only the longest part is used. Midnight is no break if both sides are open.
+  Where hours end early in a long loop, most of its filler can come in one piece at the end.
 - Filler is built into the screen, such as the chain's logo. It needs no download, and can be shown
   for any number of seconds.
 - Rivals are two different advertisers who have a category in common.
@@ -64,25 +69,38 @@ Loops
   clock is behind shortens that gap by as much.
 - Spacing is kept for each campaign, so two campaigns with the same file can play it twice in a row.
 - A clip doesn't play on a screen whose loop is shorter than the clip and its gap together.
-- A slot's `until` is at most a day ahead. So a screen that's cut off can show a stopped campaign,
-  or newly made rivals together, for that long, and then shows only filler.
+- A slot's `until` is at most a day ahead, and a campaign's is never past closing, by the hours saved
+  at the poll. So a screen that's cut off can show a stopped campaign, newly made rivals together, or
+  a campaign in hours that were closed since, for that long, and then shows only filler.
+
+Opening hours
+- New hours apply from the second in which they're saved, so a date that's today changes only the
+  rest of today. Of two changes in one second, the later applies. Earlier time keeps its own hours.
+- Past dates are kept and shown, and change nothing.
+- A store that never had hours is always open.
+- Notices and the files to fetch ignore opening hours. A screen that's always on ignores them in
+  every way.
 
 Campaigns and reports
 - A campaign can't be edited: stop it and book another. It's refused if its gap leaves no room for
   its share, or if its last day is before yesterday in UTC.
-- A campaign is promised its share of every second in its dates and local hours, on each screen that
-  it's booked for, even one that's switched off. Stores' opening hours aren't known.
+- A campaign is promised its share of every second in its dates and local hours when the store is
+  open, on each screen that it's booked for, even one that's switched off.
 - A promise starts when the campaign is booked or the screen is added, whichever is later, and ends
   when either is stopped or retired. It's rounded down to whole seconds on each screen.
 - The server's clock is taken to be right. If it's set back an hour and a campaign is then stopped,
-  that hour's promise is lost.
-- Only the seconds of a play that fall inside the campaign's booked time count. A play that ends
-  more than 60 seconds in the future, or is longer than its clip, doesn't count.
+  that hour's promise is lost. Opening hours that are saved then apply to that hour too.
+- Only the seconds of a play that fall inside the campaign's booked time count, and only if the store
+  was open, by the hours in force when it played. A play with no such second is `off_schedule`. One
+  that ends more than 60 seconds in the future, or is longer than its clip, doesn't count.
 - Time before the end of a screen's last counted play never counts, so a report that arrives after
   a later one is `already_reported`. Plays of notices aren't reported.
 - A report's shortfall is the sum of its screens' own, so one's extra plays don't offset another's.
-- Stores, advertisers, campaigns and retired screens are kept for good. A store's time zone and a
-  screen's loop length can't be changed.
+- A screen's `obstacle` is the first that applies of `loop_too_short`, `store_closed` and
+  `not_downloaded`. It's `store_closed` if some of the campaign's dates and hours are still to come
+  there, and the store will be open for none of them.
+- Stores, their earlier hours, advertisers, campaigns and retired screens are kept for good. A store's
+  time zone, a screen's loop length and whether it's always on can't be changed.
 
 Files
 - Files are on a web server of the chain's. This service keeps each one's address and SHA-256, and
@@ -92,6 +110,8 @@ Files
 Limits
 - A loop, a clip or a notice is 1 to 3,600 whole seconds, and a gap is up to 3,600. A share is 0.01% to 100%.
 - There can be 1,000 campaigns that are running or waiting, 200 notices in a store (counting those
-  that have expired), 20 categories for an advertiser and 24 windows in a day.
+  that have expired), 20 categories for an advertiser, 24 windows in a day and 366 dates in a store's
+  hours.
 - A report has up to 1,000 plays. A screen's request can be 1 MiB, which is about 15,000 hashes.
-  Any other can be 64 KiB, which is about 1,900 stores named in a campaign.
+  So can a store's hours. Any other can be 64 KiB, which is about 1,900 stores named in a
+  campaign.
