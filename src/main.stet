@@ -20,11 +20,13 @@ import ./advertisers
 import ./screens
 import ./people
 import ./state { admin_role, database }
+import ./store_hours
 import ./stores
 
 fn add_routes(edit router: http.Router<Text>) {
   accounts.add_routes(edit router)
   stores.add_routes(edit router)
+  store_hours.add_routes(edit router)
   people.add_routes(edit router)
   screens.add_routes(edit router)
   advertisers.add_routes(edit router)

@@ -3,8 +3,13 @@ import server/access_test { Customer }
 import server/request_search
 import server/scenarios
 import ./scenes {
-  add_advertiser, add_screen, add_store, Booking, confirm_files, log_in, manager, marketer,
-  notice_body, play, report_plays, with_server,
+  add_advertiser, add_screen, add_store, Booking, confirm_files, date_hours, hours_body, log_in,
+  manager, marketer, notice_body, play, report_plays, windows, with_server,
+}
+
+fn split_hours() -> Text {
+  spans = "08:00-13:00 14:00-21:00"
+  hours_body([windows(spans); 7], ["2027-03-03", "2027-03-04"].map(day => date_hours(day, spans)))
 }
 
 fn set_up_chain(name: Str) -> Customer {
@@ -13,6 +18,7 @@ fn set_up_chain(name: Str) -> Customer {
   (_, screen) = add_screen(store, 60)
   campaign = Booking { advertiser: add_advertiser(mia, "cola") }.book(mia)
   _ = max.post("/stores/{store}/notices", notice_body("Hello from {name}"))
+  _ = max.put("/stores/{store}/hours", split_hours())
   confirm_files(screen, ["a"])
   _ = report_plays(screen, [play(campaign, "09:00:30", 15)])
   Customer { people: [log_in("admin"), mia, max, screen] }
@@ -35,6 +41,7 @@ fn set_up_store(name: Str) -> Customer {
   campaign = Booking { advertiser: add_advertiser(mia, name), store }.book(mia)
   notice = notice_body("Hello from {name}", "b", [("08:00", "20:00")])
   _ = max.post("/stores/{store}/notices", notice.replace("b.mp4", "{name}.mp4"))
+  _ = max.put("/stores/{store}/hours", split_hours())
   confirm_files(screen, ["a"])
   _ = screen.get("/screen/loop?after=none")
   _ = max.get("/screens/{screen_id}/loop?after=none")

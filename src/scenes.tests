@@ -93,6 +93,30 @@ pub fn notice_body(text: Str, clip: Str? = none, hours: [(Str, Str)] = []) -> Te
   object("'text':'{text}','file':{picture},'seconds':10,'schedule':{schedule}")
 }
 
+// Turns "09:00-12:00 13:00-17:00" into JSON. "" is closed all day.
+pub fn windows(spans: Str) -> Text {
+  objects = spans.words().map(span => object("'from':'{span[..5]}','until':'{span[6..]}'"))
+  "[{objects.join(",")}]"
+}
+
+pub fn date_hours(day: Str, spans: Str) -> Text { object("'day':'{day}','hours':{windows(spans)}") }
+
+// `week` has each day's windows, from Monday on.
+pub fn hours_body(week: [Text], dates: [Text] = []) -> Text {
+  names = ["mon", "tue", "wed", "thu", "fri", "sat", "sun"]
+  days = List.filled_by(7, at => "'{names[at]}':{week[at]}")
+  object("'week':{object(days.join(","))},'dates':[{dates.join(",")}]")
+}
+
+// From 09:00 to 21:00, and closed on Sunday.
+pub fn usual_hours(dates: [Text] = []) -> Text {
+  hours_body(List.filled(6, windows("09:00-21:00")) + [windows("")], dates)
+}
+
+pub fn set_hours(store: Str, body: Str) {
+  expect log_in("admin").put("/stores/{store}/hours", body).status() == 200
+}
+
 pub fn confirm_files(screen: TestClient, clips: [Str]) {
   hashes = clips.map(clip => "'{hash(clip)}'").join(",")
   expect screen.put("/screen/files", object("'downloaded':[{hashes}]")).status() == 204

@@ -46,7 +46,7 @@ spec fn are_apart(windows: [Window]) -> Bool {
   }
 }
 
-fn are_in_order(windows: [Window]) -> Bool {
+pub fn are_in_order(windows: [Window]) -> Bool {
   claim if result { are_apart(windows) }
 
   for at, window in windows {

@@ -8,6 +8,7 @@ import server/saved_state { Tx }
 import server/store
 import ./ledger { Tally }
 import ./media { File }
+import ./opening { HoursChange }
 import ./schedule { Schedule }
 import ./timeline { Gap, Seconds }
 
@@ -125,6 +126,8 @@ pub type State {
   pub tallies: store.Table<(Text, Text), Tally> = store.Table(),   // by campaign and screen
   // the end of each screen's last counted play
   pub reported_until: store.Table<Text, Int> = store.Table(),
+  // by store, and numbered from 0 in the order that they were saved
+  pub hours: store.Table<(Text, Int), HoursChange> = store.Table(),
 }
 
 pub State is store.Tables
@@ -230,6 +233,7 @@ pub State is saved_state.Stored {
       downloads,
       tallies,
       reported_until,
+      hours,
     } = after
 
     is_admin = tx.role >= admin_role
@@ -290,6 +294,21 @@ pub State is saved_state.Stored {
 
     kept_notices = tx.keeps_rule("only a store's managers change its notices", by_manager)
     proved require kept_notices
+
+    hours_by_manager = hours.all_changes(before.hours, ((store_id, _), _, _) => {
+      before.may_manage(tx.user_id, tx.role, store_id)
+    })
+
+    kept_hours = tx.keeps_rule("only a store's managers change its hours", hours_by_manager)
+    proved require kept_hours
+
+    only_added = hours.all_changes(before.hours, ((store_id, number), was, now) => {
+      was is none and now?.since == tx.now and number == before.hours.count_under(store_id)
+    })
+
+    kept_past_hours =
+      tx.keeps_rule("new hours follow the old, and are never backdated or rewritten", only_added)
+    proved require kept_past_hours
 
     // A new key may be for another player, which has none of the old one's files.
     starts_empty = screens.all_changes(before.screens, (id, was, now) => {

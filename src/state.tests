@@ -31,6 +31,10 @@ fn sample_screen() -> Screen {
   }
 }
 
+fn hours_since(since: Moment) -> HoursChange {
+  HoursChange { since, hours: Frozen.of(opening.always_open()) }
+}
+
 fn deliver(edit state: State, screen_id: Str, total: Size, until: Int) {
   state.tallies.put(("spring", screen_id), Tally { delivered: total })
   state.reported_until.put(screen_id, until)
@@ -39,6 +43,7 @@ fn deliver(edit state: State, screen_id: Str, total: Size, until: Int) {
 fn sample_state() -> State {
   var state = State {}
   state.stores.put("soho", Store { name: "Soho", time_zone: "Europe/London" })
+  state.hours.put(("soho", 0), hours_since(Moment.epoch()))
   state.people.put("mia", Rights { is_marketer: true, manages: [] })
   state.people.put("max", Rights { is_marketer: false, manages: ["soho"] })
   state.advertisers.put("fizz", Advertiser { name: "Fizz", categories: ["cola"] })
@@ -160,6 +165,21 @@ test "only a store's managers change its notices" {
   expect is_allowed("max", state => state.notices.put(("soho", "1"), notice))
   expect not is_allowed("max", state => state.notices.put(("paris", "1"), notice))
   expect not is_allowed("mia", state => state.notices.put(("soho", "1"), notice))
+}
+
+test "only a store's managers change its hours" {
+  new = hours_since(present)
+  expect is_allowed(each("max", "admin"), state => state.hours.put(("soho", 1), new))
+  expect not is_allowed("max", state => state.hours.put(("paris", 0), new))
+  expect not is_allowed(each("mia", "key:window"), state => state.hours.put(("soho", 1), new))
+}
+
+test "new hours follow the old, and are never backdated or rewritten" {
+  other = hours_since(present + each(-1s, 1s))
+  expect not is_allowed("admin", state => state.hours.put(("soho", 1), other))
+  number = each(-1, 0, 2)
+  expect not is_allowed("admin", state => state.hours.put(("soho", number), hours_since(present)))
+  expect not is_allowed("admin", state => state.hours.remove(("soho", 0)))
 }
 
 test "only a screen itself confirms its files" {
