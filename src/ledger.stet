@@ -3,14 +3,22 @@
 part proofs/ledger
 
 import zone { Zone }
+import ./opening { HoursChange, Opening }
 import ./planner { whole_share }
 import ./state { Campaign, Screen }
 
 // Whether a campaign is due on a screen in this second. Nothing is due before it was booked or the
-// screen was added, or after either was ended.
-pub spec fn is_due(campaign: Campaign, screen: Screen, local_zone: Zone, instant: Int) -> Bool {
+// screen was added, or after either was ended, or while the store is closed.
+pub spec fn is_due(
+  campaign: Campaign,
+  screen: Screen,
+  opening: Opening,
+  local_zone: Zone,
+  instant: Int,
+) -> Bool {
   campaign.terms.covers(screen.store)
     and campaign.terms.schedule.is_on_air(local_zone, instant)
+    and opening.is_open(local_zone, instant)
     and campaign.booked_at.seconds() <= instant
     and screen.added_at.seconds() <= instant
     and if campaign.stopped_at is some(stopped) { instant < stopped.seconds() }
@@ -20,6 +28,7 @@ pub spec fn is_due(campaign: Campaign, screen: Screen, local_zone: Zone, instant
 pub spec fn seconds_due(
   campaign: Campaign,
   screen: Screen,
+  opening: Opening,
   local_zone: Zone,
   from: Int,
   until: Int,
@@ -28,26 +37,34 @@ pub spec fn seconds_due(
   decreases until - from
 
   if until <= from { return 0 }
-  seconds_due(campaign, screen, local_zone, from, until - 1)
-    + if is_due(campaign, screen, local_zone, until - 1) { 1 } else { 0 }
+  seconds_due(campaign, screen, opening, local_zone, from, until - 1)
+    + if is_due(campaign, screen, opening, local_zone, until - 1) { 1 } else { 0 }
 }
 
 // Counts the seconds between two instants in which the campaign was due on the screen.
-pub fn airtime(campaign: Campaign, screen: Screen, local_zone: Zone, from: Int, until: Int) -> Int {
-  claim result == seconds_due(campaign, screen, local_zone, from, until)
+pub fn airtime(
+  campaign: Campaign,
+  screen: Screen,
+  opening: Opening,
+  local_zone: Zone,
+  from: Int,
+  until: Int,
+) -> Int {
+  claim result == seconds_due(campaign, screen, opening, local_zone, from, until)
 
   if not campaign.terms.covers(screen.store) { return 0 }
 
   start = max(from, max(campaign.booked_at, screen.added_at).seconds())
   end = min(campaign.stopped_at?.seconds() else until, screen.retired_at?.seconds() else until)
-  proof due_is_on_air_between(campaign, screen, local_zone, from, until, start, end)
-  campaign.terms.schedule.airtime(local_zone, start, min(end, until))
+  proof due_is_on_air_between(campaign, screen, opening, local_zone, from, until, start, end)
+  opening.airtime(campaign.terms.schedule, local_zone, start, min(end, until))
 }
 
 // Stopping a campaign or retiring a screen doesn't change what was due before then.
 pub proof fn ending_keeps_the_past(
   campaign: Campaign,
   screen: Screen,
+  opening: Opening,
   local_zone: Zone,
   now: Moment,
   from: Int,
@@ -55,19 +72,40 @@ pub proof fn ending_keeps_the_past(
 ) {
   require until <= now.seconds()
   claim if campaign.stopped_at is none {
-    seconds_due(Campaign { ..campaign, stopped_at: now }, screen, local_zone, from, until)
-      == seconds_due(campaign, screen, local_zone, from, until)
+    seconds_due(Campaign { ..campaign, stopped_at: now }, screen, opening, local_zone, from, until)
+      == seconds_due(campaign, screen, opening, local_zone, from, until)
   }
 
   claim if screen.retired_at is none {
-    seconds_due(campaign, Screen { ..screen, retired_at: now }, local_zone, from, until)
-      == seconds_due(campaign, screen, local_zone, from, until)
+    seconds_due(campaign, Screen { ..screen, retired_at: now }, opening, local_zone, from, until)
+      == seconds_due(campaign, screen, opening, local_zone, from, until)
   }
 
   decreases until - from
 
   if from < until {
-    ending_keeps_the_past(campaign, screen, local_zone, now, from, until - 1)
+    ending_keeps_the_past(campaign, screen, opening, local_zone, now, from, until - 1)
+  }
+}
+
+// Nor does saving new hours. A play is given only seconds that were due, so that covers it too.
+pub proof fn new_hours_keep_the_past(
+  campaign: Campaign,
+  screen: Screen,
+  before: Opening,
+  after: Opening,
+  new: HoursChange,
+  local_zone: Zone,
+  from: Int,
+  until: Int,
+) {
+  require identical(after.changes, before.changes + [new]), until <= new.since.seconds()
+  claim seconds_due(campaign, screen, after, local_zone, from, until)
+    == seconds_due(campaign, screen, before, local_zone, from, until)
+  decreases until - from
+
+  if from < until {
+    new_hours_keep_the_past(campaign, screen, before, after, new, local_zone, from, until - 1)
   }
 }
 
@@ -75,15 +113,16 @@ pub proof fn ending_keeps_the_past(
 pub fn promised(
   campaign: Campaign,
   screen: Screen,
+  opening: Opening,
   local_zone: Zone,
   from: Int,
   until: Int,
 ) -> Size {
   claim result
-    == seconds_due(campaign, screen, local_zone, from, until) * campaign.terms.share_percent.units
-      / 10_000
+    == seconds_due(campaign, screen, opening, local_zone, from, until)
+      * campaign.terms.share_percent.units / 10_000
 
-  airtime(campaign, screen, local_zone, from, until) * campaign.terms.share_percent.units
+  airtime(campaign, screen, opening, local_zone, from, until) * campaign.terms.share_percent.units
     / whole_share
 }
 

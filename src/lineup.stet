@@ -2,6 +2,7 @@
 import random
 import zone { Zone }
 import ./ledger
+import ./opening { Opening }
 import ./planner { Candidate, Demand, Progress }
 import ./schedule { day_seconds, Schedule }
 import ./state { Campaign, Notice, Screen, State }
@@ -43,6 +44,7 @@ const longest_offline = day_seconds
 data Poll {
   screen_id: Str,
   screen: read Screen,
+  opening: Opening,
   local_zone: Zone,
   now: Int,
   preceding: read Preceding,
@@ -95,11 +97,24 @@ fn Poll.for_campaign(self, state: State, id: Str, campaign: Campaign) -> Candida
   // If there's time for its clip, it asks for what it's promised by the end of the new loop.
   claim (result is not none) == @has_time_for(campaign.terms.schedule, campaign.terms.seconds)
   claim if result is some(candidate) {
-    due = ledger.seconds_due(campaign, @screen, @local_zone, 0, @now + @screen.loop_seconds)
+    due = ledger.seconds_due(
+      campaign,
+      @screen,
+      @opening,
+      @local_zone,
+      0,
+      @now + @screen.loop_seconds,
+    )
     candidate.demand is some(asked)
       and asked.share == campaign.terms.share_percent.units
-      and asked.airtime
-        == ledger.seconds_due(campaign, @screen, @local_zone, @now, @now + @screen.loop_seconds)
+      and asked.airtime == ledger.seconds_due(
+        campaign,
+        @screen,
+        @opening,
+        @local_zone,
+        @now,
+        @now + @screen.loop_seconds,
+      )
       and asked.total.promised == due * asked.share / 10_000
       and asked.total.delivered == (state.tallies.row((id, @screen_id))?.delivered else 0)
   }
@@ -124,13 +139,20 @@ fn Poll.for_campaign(self, state: State, id: Str, campaign: Campaign) -> Candida
   end = @now + @screen.loop_seconds
   demand = Demand {
     share: terms.share_percent.units,
-    airtime: ledger.airtime(campaign, @screen, @local_zone, @now, end),
+    airtime: ledger.airtime(campaign, @screen, @opening, @local_zone, @now, end),
     total: Progress {
-      promised: ledger.promised(campaign, @screen, @local_zone, 0, end),
+      promised: ledger.promised(campaign, @screen, @opening, @local_zone, 0, end),
       delivered: tally.delivered,
     },
     this_hour: Progress {
-      promised: ledger.promised(campaign, @screen, @local_zone, ledger.hour_start(@now), end),
+      promised: ledger.promised(
+        campaign,
+        @screen,
+        @opening,
+        @local_zone,
+        ledger.hour_start(@now),
+        end,
+      ),
       delivered: tally.in_hour_of(@now),
     },
   }
@@ -350,6 +372,7 @@ pub fn next_loop(
   poll = Poll {
     screen_id,
     screen,
+    opening: state.opening_of(screen.store),
     local_zone: state.zone_of(screen.store),
     now: now.seconds(),
     preceding,

@@ -1,7 +1,8 @@
 // When a store is open. Instants and local seconds are as in schedule.stet.
 import json { Json }
-import time { Date }
-import ./schedule { all_day, Window }
+import time { Date, DayNumber }
+import zone { Zone }
+import ./schedule { all_day, day_seconds, Schedule, Window }
 
 // One day's opening hours, which are empty if it's closed all day.
 pub type DayHours = List<Window>
@@ -38,3 +39,107 @@ pub fn always_open() -> OpeningHours {
 
 // The hours that were saved at one time. Each poll reads all of a store's, so they're shared.
 pub data HoursChange { since: Moment, hours: Frozen<OpeningHours> }
+
+// All the hours that a store has had, in the order that they were saved. With none, it's always
+// open.
+pub data Opening { changes: List<HoursChange> = [] }
+
+// What the claims mean by "open": by the last hours that had been saved by that second.
+pub spec fn Opening.is_open(self, local_zone: Zone, instant: Int) -> Bool {
+  change = @changes.last_where(each => each.since.seconds() <= instant) else return true
+  change.hours.value.is_open(local_zone, instant)
+}
+
+spec fn OpeningHours.is_open(self, local_zone: Zone, instant: Int) -> Bool {
+  schedule.is_moment(instant)
+    and @has_local(instant + local_zone.offset_at(Moment.from_seconds(instant)).seconds)
+}
+
+spec fn OpeningHours.has_local(self, local: Int) -> Bool {
+  any window in @on(local.floor_div(86_400)) {
+    window.from.minutes * 60 <= local.floor_mod(86_400) < window.until.minutes * 60
+  }
+}
+
+// The seconds in which a schedule is on air and the store is open.
+pub spec fn Opening.seconds_on_air(
+  self,
+  when: Schedule,
+  local_zone: Zone,
+  from: Int,
+  until: Int,
+) -> Int {
+  claim 0 <= result <= max(until - from, 0)
+  decreases until - from
+
+  if until <= from { return 0 }
+  counts = when.is_on_air(local_zone, until - 1) and @is_open(local_zone, until - 1)
+  @seconds_on_air(when, local_zone, from, until - 1) + if counts { 1 } else { 0 }
+}
+
+// Day 0 is 1 January 1970, which was a Thursday.
+fn Week.on(self, day: Int) -> [Window] {
+  match day.floor_mod(7) {
+    0 => @thu
+    1 => @fri
+    2 => @sat
+    3 => @sun
+    4 => @mon
+    5 => @tue
+    else => @wed
+  }
+}
+
+fn OpeningHours.on(self, day: Int) -> [Window] {
+  if DayNumber.of(day) is some(number) and @dates.get(Date.from_day_number(number)) is some(hours) {
+    return hours
+  }
+
+  @week.on(day)
+}
+
+// Returns whether it's open in a local second, and the local second at which that may next change.
+fn OpeningHours.stretch(self, local: Int) -> (Bool, Int) {
+  claim local < result.1 and every second in local..result.1 { @has_local(second) == result.0 }
+
+  (day, second) = (local.floor_div(day_seconds), local.floor_mod(day_seconds))
+  midnight = day * day_seconds
+  window =
+    @on(day).first_where(each => second < each.end()) else return (false, midnight + day_seconds)
+  is_open = window.start() <= second
+  (is_open, midnight + if is_open { window.end() } else { window.start() })
+}
+
+fn OpeningHours.airtime(self, when: Schedule, local_zone: Zone, from: Int, until: Int) -> Int {
+  var total = 0, at = from
+  while at < until {
+    (offset, end) = schedule.offset_span(local_zone, at, until)
+    while at < end {
+      (is_open, changes) = @stretch(at + offset)
+      next = min(changes - offset, end)
+      if is_open {
+        total += when.seconds_before(next + offset) - when.seconds_before(at + offset)
+      }
+
+      at = next
+    }
+  }
+
+  total
+}
+
+// Counts the scheduled seconds from one instant until another in which the store is open.
+pub fn Opening.airtime(self, when: Schedule, local_zone: Zone, from: Int, until: Int) -> Int {
+  claim result == @seconds_on_air(when, local_zone, from, until)
+
+  // Working back from the latest hours, each has the time from its `since` that's still left.
+  var total = 0, end = until
+  for change in reverse @changes {
+    if end <= from { return total }
+    start = max(min(change.since.seconds(), end), from)
+    total += change.hours.value.airtime(when, local_zone, start, end)
+    end = start
+  }
+
+  total + when.airtime(local_zone, from, end)
+}

@@ -6,6 +6,7 @@ import server/http { Request, Response, SignedIn }
 import server/verbs { Verbs }
 import ./access
 import ./ledger
+import ./opening { Opening }
 import ./state { clock_slack, database, Screen, State }
 import ./timeline { Seconds }
 
@@ -36,6 +37,7 @@ fn count_play(
   edit state: State,
   screen_id: Str,
   screen: Screen,
+  opening: Opening,
   local_zone: Zone,
   play: Play,
   now: Moment,
@@ -49,7 +51,7 @@ fn count_play(
     == if (old state).campaigns.row(play.campaign) is some(booked)
         and play.seconds <= booked.terms.seconds
         and ended <= now.seconds() + 60 {
-          ledger.seconds_due(booked, screen, local_zone, unreported, ended)
+          ledger.seconds_due(booked, screen, opening, local_zone, unreported, ended)
         } else {
           0
         }
@@ -81,7 +83,7 @@ fn count_play(
   if end > now.seconds() + clock_slack { return Receipt { outcome: :in_future } }
   if end <= reached { return Receipt { outcome: :already_reported } }
 
-  seconds = ledger.airtime(campaign, screen, local_zone, max(start, reached), end)
+  seconds = ledger.airtime(campaign, screen, opening, local_zone, max(start, reached), end)
   if seconds == 0 { return Receipt { outcome: :off_schedule } }
 
   var tally = state.tally(play.campaign, screen_id)
@@ -128,13 +130,14 @@ fn count_plays(
 ) -> List<Receipt> {
   claim counts_only_new_time(old state, state, screen_id, screen, now)
 
-  local_zone = state.zone_of(screen.store)
+  (opening, local_zone) = (state.opening_of(screen.store), state.zone_of(screen.store))
   var receipts = List<(Int, Receipt)>()
   for at in order {
     // Each play is counted only after the one before, so their seconds don't overlap.
     invariant counts_only_new_time(old state, state, screen_id, screen, now)
 
-    receipts.push((at, count_play(edit state, screen_id, screen, local_zone, plays[at], now)))
+    receipt = count_play(edit state, screen_id, screen, opening, local_zone, plays[at], now)
+    receipts.push((at, receipt))
   }
 
   receipts.sort_by(((at, _)) => at)

@@ -47,9 +47,9 @@ fn screen_lines(state: State, id: Str, campaign: Campaign, now: Moment) -> List<
   var lines = List<ScreenLine>()
   for store in state.stores.all().keys() {
     if not campaign.terms.covers(store) { continue }
-    local_zone = state.zone_of(store)
+    (opening, local_zone) = (state.opening_of(store), state.zone_of(store))
     for (screen_id, screen) in state.screens.all_with_key(it => it.store, store).to_list() {
-      promised = ledger.promised(campaign, screen, local_zone, 0, now.seconds())
+      promised = ledger.promised(campaign, screen, opening, local_zone, 0, now.seconds())
       delivered = state.tally(id, screen_id).delivered
       may_play = is_unfinished and screen.retired_at is none
       if promised == 0 and delivered == 0 and not may_play { continue }

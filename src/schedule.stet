@@ -33,8 +33,8 @@ pub ClockTime is FromText {
 pub data Window { from: ClockTime, until: ClockTime }
 pub Window is Json
 
-fn Window.start(self) -> Int { @from.minutes * 60 }
-fn Window.end(self) -> Int { @until.minutes * 60 }
+pub fn Window.start(self) -> Int { @from.minutes * 60 }
+pub fn Window.end(self) -> Int { @until.minutes * 60 }
 
 pub type Hours = List<Window>
   where are_in_order(it), "must be 1 to 24 windows, in order and not overlapping"
@@ -101,7 +101,7 @@ pub spec fn Schedule.seconds_on_air(self, local_zone: Zone, from: Int, until: In
 
 pub spec fn is_moment(instant: Int) -> Bool { -576_460_752_304 <= instant <= 576_460_752_303 }
 
-spec fn Schedule.has_local(self, local: Int) -> Bool {
+pub spec fn Schedule.has_local(self, local: Int) -> Bool {
   @first_day.day_number() <= local.floor_div(86_400) <= @last_day.day_number()
     and any window in @hours {
       window.from.minutes * 60 <= local.floor_mod(86_400) < window.until.minutes * 60
@@ -131,7 +131,7 @@ fn Schedule.break_end(self, local: Int) -> Int {
 }
 
 // Counts the scheduled local seconds before `local`.
-fn Schedule.seconds_before(self, local: Int) -> Int {
+pub fn Schedule.seconds_before(self, local: Int) -> Int {
   claim result == seconds_in(@hours, @elapsed(local))
 
   start = Int(@first_day.day_number()) * day_seconds
@@ -145,7 +145,7 @@ fn Schedule.seconds_before(self, local: Int) -> Int {
 }
 
 // Returns the zone's offset at an instant, and how far that holds on the way to `limit`.
-fn offset_span(local_zone: Zone, at: Int, limit: Int) -> (Int, Int) {
+pub fn offset_span(local_zone: Zone, at: Int, limit: Int) -> (Int, Int) {
   proved require at < limit
   claim is_moment(at) and at <= result.1 <= limit
   claim result.0 == local_zone.offset_at(Moment.from_seconds(at)).seconds

@@ -8,7 +8,7 @@ import server/saved_state { Tx }
 import server/store
 import ./ledger { Tally }
 import ./media { File }
-import ./opening { HoursChange }
+import ./opening { HoursChange, Opening }
 import ./schedule { Schedule }
 import ./timeline { Gap, Seconds }
 
@@ -186,6 +186,19 @@ pub fn State.zone_of(self, store_id: Str) -> Zone {
 
   shop = @stores.get(store_id) else panic("a store is never removed")
   tzdata.load(shop.time_zone) else panic("a ZoneName is a known zone")
+}
+
+pub fn State.opening_of(self, store_id: Str) -> Opening {
+  claim result.changes.size == @hours.count_under(store_id)
+  claim every number in 0..result.changes.size {
+    @hours.row((store_id, number)) is some(saved) and identical(saved, result.changes[number])
+  }
+
+  Opening {
+    changes: List.filled_by(@hours.count_under(store_id), number => {
+      @hours.get((store_id, number)) else panic("a store's hours are numbered with no gaps")
+    }),
+  }
 }
 
 // Returns the files that a screen has confirmed downloading.

@@ -4,6 +4,7 @@ part of ledger
 proof fn due_is_on_air_between(
   campaign: Campaign,
   screen: Screen,
+  opening: Opening,
   local_zone: Zone,
   from: Int,
   until: Int,
@@ -12,15 +13,17 @@ proof fn due_is_on_air_between(
 ) {
   require from <= start
   require every instant in from..until {
-    is_due(campaign, screen, local_zone, instant)
-      == (start <= instant < end and campaign.terms.schedule.is_on_air(local_zone, instant))
+    is_due(campaign, screen, opening, local_zone, instant)
+      == (start <= instant < end
+        and campaign.terms.schedule.is_on_air(local_zone, instant)
+        and opening.is_open(local_zone, instant))
   }
 
-  claim seconds_due(campaign, screen, local_zone, from, until)
-    == campaign.terms.schedule.seconds_on_air(local_zone, start, min(end, until))
+  claim seconds_due(campaign, screen, opening, local_zone, from, until)
+    == opening.seconds_on_air(campaign.terms.schedule, local_zone, start, min(end, until))
   decreases until - from
 
   if from < until {
-    due_is_on_air_between(campaign, screen, local_zone, from, until - 1, start, end)
+    due_is_on_air_between(campaign, screen, opening, local_zone, from, until - 1, start, end)
   }
 }
