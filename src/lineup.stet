@@ -50,27 +50,32 @@ data Poll {
   preceding: read Preceding,
 }
 
+// Notices keep to their own schedules, so that a closed shop can say when it opens.
+const ignoring_hours = Opening {}
+
 // Whether a clip of this length could be on air from start to end, anywhere in the new loop.
-spec fn Poll.has_time_for(self, when: Schedule, seconds: Int) -> Bool {
+spec fn Poll.has_time_for(self, when: Schedule, opening: Opening, seconds: Int) -> Bool {
   any start in @now..=@now + @screen.loop_seconds - seconds {
-    when.stays_on_air(@local_zone, start, start + seconds)
+    opening.stays_on_air(when, @local_zone, start, start + seconds)
   }
 }
 
 // Returns the seconds from now at which a clip goes on and off the air, or none if the loop has no
-// time for it. If its hours have a break inside the loop, it gets the longest part.
-fn Poll.time_for(self, when: Schedule, seconds: Seconds) -> (Gap, Int)? {
-  claim (result is not none) == @has_time_for(when, seconds)
+// time for it. If its hours or the store's have a break inside the loop, it gets the longest part.
+fn Poll.time_for(self, when: Schedule, opening: Opening, seconds: Seconds) -> (Gap, Int)? {
+  claim (result is not none) == @has_time_for(when, opening, seconds)
   claim if result is some((opens, lasts)) {
     0 <= lasts <= longest_offline
-      and when.stays_on_air(@local_zone, @now + opens, @now + lasts)
-      and (lasts == longest_offline or not when.is_on_air(@local_zone, @now + lasts))
+      and opening.stays_on_air(when, @local_zone, @now + opens, @now + lasts)
+      and (lasts == longest_offline
+        or not when.is_on_air(@local_zone, @now + lasts)
+        or not opening.is_open(@local_zone, @now + lasts))
       and opens + seconds <= min(lasts, @screen.loop_seconds)
   }
 
-  (start, end) = when.longest_run(@local_zone, @now, @now + @screen.loop_seconds)
+  (start, end) = opening.longest_run(when, @local_zone, @now, @now + @screen.loop_seconds)
   if end - start < seconds { return none }
-  (Gap(start - @now), when.on_air_until(@local_zone, start, @now + longest_offline) - @now)
+  (Gap(start - @now), opening.on_air_until(when, @local_zone, start, @now + longest_offline) - @now)
 }
 
 pub spec fn has_saved_categories(state: State, brand: Brand) -> Bool {
@@ -95,7 +100,8 @@ fn Poll.for_campaign(self, state: State, id: Str, campaign: Campaign) -> Candida
   }
 
   // If there's time for its clip, it asks for what it's promised by the end of the new loop.
-  claim (result is not none) == @has_time_for(campaign.terms.schedule, campaign.terms.seconds)
+  claim (result is not none)
+    == @has_time_for(campaign.terms.schedule, @opening, campaign.terms.seconds)
   claim if result is some(candidate) {
     due = ledger.seconds_due(
       campaign,
@@ -120,7 +126,7 @@ fn Poll.for_campaign(self, state: State, id: Str, campaign: Campaign) -> Candida
   }
 
   terms = campaign.terms
-  (opens, lasts) = try @time_for(terms.schedule, terms.seconds)
+  (opens, lasts) = try @time_for(terms.schedule, @opening, terms.seconds)
 
   // The clip that's on the screen hasn't been reported yet, so its whole gap is still to come.
   tally = state.tally(id, @screen_id)
@@ -181,12 +187,12 @@ fn Poll.campaigns(self, state: State, now: Moment) -> List<Candidate> {
 
 fn Poll.for_notice(self, state: State, id: Str, notice: Notice) -> Candidate? {
   proved require state.notices.row((@screen.store, id)) == some(notice)
-  claim (result is not none) == @has_time_for(notice.schedule, notice.seconds)
+  claim (result is not none) == @has_time_for(notice.schedule, ignoring_hours, notice.seconds)
   claim if result is some(candidate) {
     candidate.item.source is :notice(_, _) and @is_as_saved(state, candidate.item)
   }
 
-  (opens, lasts) = try @time_for(notice.schedule, notice.seconds)
+  (opens, lasts) = try @time_for(notice.schedule, ignoring_hours, notice.seconds)
   Candidate {
     item: Item {
       source: :notice(id, notice.text),
@@ -302,6 +308,7 @@ pub spec fn is_as_saved(
   state: State,
   screen_id: Str,
   store_id: Str,
+  opening: Opening,
   local_zone: Zone,
   now: Int,
   preceding: Preceding,
@@ -317,7 +324,12 @@ pub spec fn is_as_saved(
       and item.brand is some(brand)
       and brand.id == campaign.terms.advertiser
       and has_saved_categories(state, brand)
-      and campaign.terms.schedule.stays_on_air(local_zone, now + item.wait, now + item.lasts)
+      and opening.stays_on_air(
+        campaign.terms.schedule,
+        local_zone,
+        now + item.wait,
+        now + item.lasts,
+      )
       and item.min_gap == campaign.terms.min_gap_seconds
       and now + item.wait >= preceding.last_ended(state, id, screen_id, now) + item.min_gap
     :notice(id, text) => state.notices.row((store_id, id)) is some(notice)
@@ -330,7 +342,7 @@ pub spec fn is_as_saved(
 }
 
 spec fn Poll.is_as_saved(self, state: State, item: Item) -> Bool {
-  is_as_saved(state, @screen_id, @screen.store, @local_zone, @now, @preceding, item)
+  is_as_saved(state, @screen_id, @screen.store, @opening, @local_zone, @now, @preceding, item)
 }
 
 pub fn next_loop(
@@ -353,6 +365,7 @@ pub fn next_loop(
         state,
         screen_id,
         screen.store,
+        state.opening_of(screen.store),
         state.zone_of(screen.store),
         now.seconds(),
         preceding,

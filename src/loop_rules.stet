@@ -59,6 +59,17 @@ spec fn is_as_saved(
     }
 }
 
+// The store is open from the start of each campaign's slot to its `until`.
+spec fn plays_only_while_open(view: LoopView, opening: Opening, local_zone: Zone) -> Bool {
+  every k in 0..view.slots.size {
+    if view.slots[k].kind is :campaign {
+      view.slots[k].until is some(until) and every instant in view.start_of(k)..until.seconds() {
+        opening.is_open(local_zone, instant)
+      }
+    }
+  }
+}
+
 // The instant at which a slot starts, if the loop is played as soon as it's composed.
 spec fn LoopView.start_of(self, k: Int) -> Int {
   @composed_at.seconds()

@@ -61,6 +61,33 @@ spec fn OpeningHours.has_local(self, local: Int) -> Bool {
   }
 }
 
+pub spec fn Opening.stays_on_air(
+  self,
+  when: Schedule,
+  local_zone: Zone,
+  from: Int,
+  until: Int,
+) -> Bool {
+  every instant in from..until {
+    when.is_on_air(local_zone, instant) and @is_open(local_zone, instant)
+  }
+}
+
+pub spec fn Opening.has_no_run_over(
+  self,
+  when: Schedule,
+  local_zone: Zone,
+  from: Int,
+  until: Int,
+  seconds: Int,
+) -> Bool {
+  every start in from..=until {
+    every end in start..=until {
+      if @stays_on_air(when, local_zone, start, end) { end - start <= seconds }
+    }
+  }
+}
+
 // The seconds in which a schedule is on air and the store is open.
 pub spec fn Opening.seconds_on_air(
   self,
@@ -142,4 +169,84 @@ pub fn Opening.airtime(self, when: Schedule, local_zone: Zone, from: Int, until:
   }
 
   total + when.airtime(local_zone, from, end)
+}
+
+// Returns whether it's open at an instant, and how far that's sure to hold on the way to `limit`.
+fn Opening.stretch(self, local_zone: Zone, at: Int, limit: Int) -> (Bool, Int) {
+  proved require at < limit
+  claim at <= result.1 <= limit and @is_open(local_zone, at) == result.0
+  claim every instant in at..result.1 {
+    if schedule.is_moment(instant) { @is_open(local_zone, instant) == result.0 }
+  }
+
+  var end = limit
+  for change in reverse @changes {
+    if change.since.seconds() <= at {
+      (offset, offset_ends) = schedule.offset_span(local_zone, at, end)
+      (is_open, changes) = change.hours.stretch(at + offset)
+      return (is_open, min(changes - offset, offset_ends))
+    }
+
+    // Hours are dated after `at` only if the clock has been set back, or was read before the save.
+    end = min(change.since.seconds(), end)
+  }
+
+  (true, end)
+}
+
+// Returns the first instant from `now` on at which the store stops being open, or closed if
+// `is_open` is false, or `limit` if that's sooner.
+fn Opening.stays_until(self, is_open: Bool, local_zone: Zone, now: Int, limit: Int) -> Int {
+  claim now <= result <= max(now, limit)
+  claim every instant in now..result {
+    if schedule.is_moment(instant) { @is_open(local_zone, instant) == is_open }
+  }
+
+  claim result >= limit or @is_open(local_zone, result) != is_open
+
+  var at = now
+  while at < limit {
+    (is_open_there, end) = @stretch(local_zone, at, limit)
+    if is_open_there != is_open { break }
+    at = end
+  }
+
+  at
+}
+
+// Returns the first instant from `now` on that's closed or isn't scheduled, or `limit` if that's
+// sooner.
+pub fn Opening.on_air_until(self, when: Schedule, local_zone: Zone, now: Int, limit: Int) -> Int {
+  claim now <= result <= max(now, limit)
+  claim @stays_on_air(when, local_zone, now, result)
+  claim result >= limit or not (when.is_on_air(local_zone, result) and @is_open(local_zone, result))
+
+  when.on_air_until(local_zone, now, @stays_until(true, local_zone, now, limit))
+}
+
+// Returns where the longest unbroken run of open, scheduled time between two instants starts and
+// ends.
+pub fn Opening.longest_run(
+  self,
+  when: Schedule,
+  local_zone: Zone,
+  from: Int,
+  until: Int,
+) -> (Int, Int) {
+  require from <= until
+  claim from <= result.0 <= result.1 <= until
+    and @stays_on_air(when, local_zone, result.0, result.1)
+  claim @has_no_run_over(when, local_zone, from, until, result.1 - result.0)
+
+  var longest = (from, from), at = from
+  while at < until {
+    invariant at == from or at == until or not @is_open(local_zone, at)
+
+    opens = @stays_until(false, local_zone, at, until)
+    at = @stays_until(true, local_zone, opens, until)
+    (start, end) = when.longest_run(local_zone, opens, at)
+    if end - start > longest.1 - longest.0 { longest = (start, end) }
+  }
+
+  longest
 }

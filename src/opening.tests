@@ -102,7 +102,7 @@ fn runs(
   found
 }
 
-test "airtime agrees with watching the wall clock and the door" (
+test "airtime and runs agree with watching the wall clock and the door" (
   place: Place,
   history: History,
   drawn: DrawnSchedule,
@@ -112,4 +112,13 @@ test "airtime agrees with watching the wall clock and the door" (
   (from, until) = (place.instant(start / 2), place.instant(start + 3 * day_seconds))
   seen = runs(opening, when, local_zone, from, until)
   expect opening.airtime(when, local_zone, from, until) == seen.sum(run => run.1 - run.0)
+
+  var longest = (from, from)
+  for (opens, closes) in seen {
+    if closes - opens > longest.1 - longest.0 { longest = (opens, closes) }
+    expect opening.on_air_until(when, local_zone, opens, until) == closes
+    expect opening.on_air_until(when, local_zone, closes, until) == closes
+  }
+
+  expect opening.longest_run(when, local_zone, from, until) == longest
 }

@@ -1,9 +1,11 @@
 // What opening hours do to promises, plays, loops and reports, through the server.
+import json { Json }
 import time
 import server/scenarios { kill, start, TestClient }
 import ./scenes {
   add_advertiser, add_screen, add_store, Booking, confirm_files, date_hours, hours_body, log_in,
-  play, report_plays, set_hours, usual_hours, wait_for, windows, with_server,
+  created, notice_body, object, play, report_plays, set_hours, usual_hours, wait_for, windows,
+  with_server,
 }
 
 // Takes a day of March 2027 and a time in UTC, such as "02 09:00:00".
@@ -106,5 +108,112 @@ test "the night that the clocks go forward is promised an hour less" with scenar
     })
 
     expect totals == [10_800, 10_800 + 5_400, 10_800 + 5_400 + 4_500]
+  })
+}
+
+data Slot { kind: Text, seconds: Int, id: Text?, until: Moment? }
+data Loop is Json { composed_at: Moment, slots: List<Slot> }
+
+fn poll(screen: TestClient) -> Loop {
+  json.decode<Loop>(screen.get("/screen/loop?after=none").body)
+}
+
+// Returns the seconds into the loop at which each of a campaign's plays starts, and its `until`.
+fn Loop.plays_of(self, id: Str) -> List<(Int, Moment?)> {
+  var found = List<(Int, Moment?)>(), start = 0
+  for slot in @slots {
+    if slot.id == id { found.push((start, slot.until)) }
+    start += slot.seconds
+  }
+
+  found
+}
+
+fn Loop.seconds_of(self, kind: Str) -> Int {
+  @slots.filter(slot => slot.kind == kind).sum(slot => slot.seconds)
+}
+
+test "a campaign plays only while the store is open, and a notice plays on" with scenarios {
+  with_server(() => {
+    shop = new_shop(usual_hours())
+    _ = created(log_in("admin").post("/stores/{shop.store}/notices", notice_body("Back at nine")))
+    wait_for(march("01 12:00:00"))
+    at_noon = poll(shop.screen).plays_of(shop.a)
+    expect at_noon.size > 0 and at_noon.all(((_, until)) => until == march("01 21:00:00"))
+
+    wait_for(march("01 20:59:50"))
+    expect poll(shop.screen).plays_of(shop.a).is_empty()
+
+    wait_for(march("01 22:00:00"))
+    at_night = poll(shop.screen)
+    expect at_night.seconds_of("notice") == 10 and at_night.seconds_of("filler") == 50
+
+    wait_for(march("02 08:59:30"))
+    at_opening = poll(shop.screen).plays_of(shop.a)
+    expect at_opening.size > 0 and at_opening.all(((start, _)) => start >= 30)
+  })
+}
+
+test "midnight is no break if both sides are open" with scenarios {
+  with_server(() => {
+    shop = new_shop(saturday_nights(), "Europe/London")
+    wait_for(march("20 23:59:55"))
+    plays = poll(shop.screen).plays_of(shop.a)
+    expect plays.size > 0 and plays.all(((_, until)) => until == march("21 04:00:00"))
+  })
+}
+
+test "closing a store takes campaigns out of the very next loop" with scenarios {
+  with_server(() => {
+    shop = new_shop(usual_hours())
+    expect poll(shop.screen).seconds_of("campaign") == 15
+    set_hours(shop.store, usual_hours([date_hours("2027-03-01", "")]))
+    expect poll(shop.screen).seconds_of("campaign") == 0
+  })
+}
+
+// Polls and reports every pass between two times. Returns the most plays of `a` in one loop.
+fn Shop.trade(self, from: Str, until: Str) -> Int {
+  var most = 0
+  wait_for(march(from))
+  while Clock.now() < march(until) {
+    reply = poll(@screen)
+    plays = reply.plays_of(@a).map(((start, _)) => {
+      object("'campaign':'{@a}','started_at':'{reply.composed_at + 1s * start}','seconds':15")
+    })
+
+    most = max(most, plays.size)
+    wait_for(reply.composed_at + 60s)
+    expect report_plays(@screen, plays).status() == 200
+  }
+
+  most
+}
+
+fn shortfall(id: Str) -> Int {
+  log_in("admin").get("/campaigns/{id}/report").int_at("shortfall_seconds")
+}
+
+test "a screen that's off whenever its store is closed has nothing to make up" with scenarios {
+  set_time_limit(120s)
+  with_server(() => {
+    shop = new_shop(usual_hours())
+    for day in ["01", "02", "03"] { expect shop.trade("{day} 09:00:00", "{day} 21:00:00") == 1 }
+    expect promised(shop.a) == 32_400 and shortfall(shop.a) <= 15
+  })
+}
+
+test "a real shortfall waits through the night, and is made up after opening" with scenarios {
+  set_time_limit(120s)
+  with_server(() => {
+    shop = new_shop(usual_hours())
+    _ = shop.trade("01 09:00:00", "01 20:00:00")
+    for when in ["01 21:00:00", "02 09:00:00"] {
+      wait_for(march(when))
+      expect shortfall(shop.a) == 900
+    }
+
+    expect shop.trade("02 09:00:00", "02 10:05:00") == 2
+    expect shortfall(shop.a) <= 15
   })
 }
