@@ -365,7 +365,7 @@ pub fn next_loop(
         state,
         screen_id,
         screen.store,
-        state.opening_of(screen.store),
+        state.opening_for(screen),
         state.zone_of(screen.store),
         now.seconds(),
         preceding,
@@ -385,7 +385,7 @@ pub fn next_loop(
   poll = Poll {
     screen_id,
     screen,
-    opening: state.opening_of(screen.store),
+    opening: state.opening_for(screen),
     local_zone: state.zone_of(screen.store),
     now: now.seconds(),
     preceding,

@@ -83,7 +83,7 @@ fn loop_view(state: State, id: Str, screen: Screen, now: Moment, preceding: Prec
     is_as_saved(result.slots[k], state, screen.store, local_zone, now.seconds(), result.start_of(k))
   }
 
-  claim plays_only_while_open(result, state.opening_of(screen.store), state.zone_of(screen.store))
+  claim plays_only_while_open(result, state.opening_for(screen), state.zone_of(screen.store))
   claim ends_in_time(result)
   claim keeps_gaps(result, state, id, preceding)
 

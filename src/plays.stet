@@ -130,7 +130,7 @@ fn count_plays(
 ) -> List<Receipt> {
   claim counts_only_new_time(old state, state, screen_id, screen, now)
 
-  (opening, local_zone) = (state.opening_of(screen.store), state.zone_of(screen.store))
+  (opening, local_zone) = (state.opening_for(screen), state.zone_of(screen.store))
   var receipts = List<(Int, Receipt)>()
   for at in order {
     // Each play is counted only after the one before, so their seconds don't overlap.

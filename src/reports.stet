@@ -47,8 +47,9 @@ fn screen_lines(state: State, id: Str, campaign: Campaign, now: Moment) -> List<
   var lines = List<ScreenLine>()
   for store in state.stores.all().keys() {
     if not campaign.terms.covers(store) { continue }
-    (opening, local_zone) = (state.opening_of(store), state.zone_of(store))
+    local_zone = state.zone_of(store)
     for (screen_id, screen) in state.screens.all_with_key(it => it.store, store).to_list() {
+      opening = state.opening_for(screen)
       promised = ledger.promised(campaign, screen, opening, local_zone, 0, now.seconds())
       delivered = state.tally(id, screen_id).delivered
       may_play = is_unfinished and screen.retired_at is none

@@ -42,8 +42,9 @@ pub fn with_key(reply: Reply) -> TestClient {
 }
 
 // Returns the new screen's id, and a client that acts as it.
-pub fn add_screen(store: Str, loop_seconds: Int) -> (Text, TestClient) {
-  screen = object("'name':'Window','loop_seconds':{loop_seconds}")
+pub fn add_screen(store: Str, loop_seconds: Int, always_on: Bool = false) -> (Text, TestClient) {
+  more = if always_on { ",'always_on':true" } else { "" }
+  screen = object("'name':'Window','loop_seconds':{loop_seconds}{more}")
   reply = log_in("admin").post("/stores/{store}/screens", screen)
   (created(reply), with_key(reply))
 }

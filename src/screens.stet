@@ -20,19 +20,20 @@ pub fn add_routes(edit router: http.Router<Text>) {
   router.with(access.screens_only, group => { group.read("GET /screen", show_self) })
 }
 
-data NewScreen is Json { name: Name, loop_seconds: Seconds }
+data NewScreen is Json { name: Name, loop_seconds: Seconds, always_on: Bool = false }
 
 data ScreenView is Json {
   id: Text,
   store: Text,
   name: Text,
   loop_seconds: Int,
+  always_on: Bool,
   retired_at: Moment?,
 }
 
 fn view(id: Str, screen: Screen) -> ScreenView {
-  Screen { store, name, loop_seconds, retired_at, .. } = screen
-  ScreenView { id, store, name, loop_seconds, retired_at }
+  Screen { store, name, loop_seconds, always_on, retired_at, .. } = screen
+  ScreenView { id, store, name, loop_seconds, always_on, retired_at }
 }
 
 // Makes `token` the screen's only key, and returns the id that its requests will have.
@@ -72,6 +73,7 @@ fn create(admin: Staff<Text>, request: Request, id: Str, new: NewScreen) -> Resp
       loop_seconds: new.loop_seconds,
       caller_id: issue_key(edit tx, admin, screen_id, token),
       added_at: tx.now,
+      always_on: new.always_on,
     }
 
     state.screens.insert(screen_id, screen)

@@ -27,3 +27,16 @@ test "a key stops working when it's replaced, or its screen is retired" with sce
     expect admin.post("/screens/{id}/retire", "").status() == 409
   })
 }
+
+test "a screen shows whether it's always on, which it isn't unless that was asked for"
+    with scenarios {
+  with_server(() => {
+    (admin, store, always_on) = (log_in("admin"), add_store("UTC"), each(false, true))
+    (id, screen) = add_screen(store, 60, always_on)
+    expect screen.get("/screen").json_at("always_on") == "{always_on}"
+    expect not screen.get("/screen/loop").contains("always_on")
+    expect admin.get("/stores/{store}/screens").json_at("items.0.always_on") == "{always_on}"
+    expect admin.post("/screens/{id}/key", "").json_at("always_on") == "{always_on}"
+    expect admin.post("/screens/{id}/retire", "").json_at("always_on") == "{always_on}"
+  })
+}

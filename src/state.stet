@@ -27,7 +27,8 @@ pub data Store { name: Name, time_zone: ZoneName }
 // What a person who isn't an admin may do. `manages` has the ids of stores.
 pub data Rights { is_marketer: Bool, manages: List<Text> }
 
-// `caller_id` is who the screen's current key signs in as.
+// `caller_id` is who the screen's current key signs in as. One that's `always_on` ignores its
+// store's opening hours.
 pub data Screen {
   store: Text,
   name: Name,
@@ -35,6 +36,7 @@ pub data Screen {
   caller_id: Text,
   added_at: Moment,
   retired_at: Moment? = none,
+  always_on: Bool = false,
 }
 
 pub data ScreenIndexes { store: store.Index<Text>, caller_id: store.Index<Text> }
@@ -188,15 +190,17 @@ pub fn State.zone_of(self, store_id: Str) -> Zone {
   tzdata.load(shop.time_zone) else panic("a ZoneName is a known zone")
 }
 
-pub fn State.opening_of(self, store_id: Str) -> Opening {
-  claim result.changes.size == @hours.count_under(store_id)
+// Returns the hours that a screen keeps to: its store's, or none if it's always on.
+pub fn State.opening_for(self, screen: Screen) -> Opening {
+  claim result.changes.size == if screen.always_on { 0 } else { @hours.count_under(screen.store) }
   claim every number in 0..result.changes.size {
-    @hours.row((store_id, number)) is some(saved) and identical(saved, result.changes[number])
+    @hours.row((screen.store, number)) is some(saved) and identical(saved, result.changes[number])
   }
 
+  if screen.always_on { return Opening {} }
   Opening {
-    changes: List.filled_by(@hours.count_under(store_id), number => {
-      @hours.get((store_id, number)) else panic("a store's hours are numbered with no gaps")
+    changes: List.filled_by(@hours.count_under(screen.store), number => {
+      @hours.get((screen.store, number)) else panic("a store's hours are numbered with no gaps")
     }),
   }
 }
@@ -273,10 +277,11 @@ pub State is saved_state.Stored {
         and screen.store == old_screen.store
         and screen.added_at == old_screen.added_at
         and screen.loop_seconds == old_screen.loop_seconds
+        and screen.always_on == old_screen.always_on
     })
 
     kept_service = tx.keeps_rule(
-      "a screen keeps its loop length, and its time in its store is never rewritten",
+      "a screen's loop length, `always_on` and time in its store are never rewritten",
       service_is_fixed,
     )
     proved require kept_service

@@ -102,6 +102,10 @@ test "only an admin changes a screen, and its time in its store is never rewritt
     "admin",
     state => edit_screen(edit state, screen => screen.loop_seconds = 90),
   )
+  expect not is_allowed(
+    "admin",
+    state => edit_screen(edit state, screen => screen.always_on = true),
+  )
   expect not is_allowed("admin", state => state.screens.remove("window"))
 
   other = present + each(-1h, 1h)

@@ -217,3 +217,23 @@ test "a real shortfall waits through the night, and is made up after opening" wi
     expect shortfall(shop.a) <= 15
   })
 }
+
+test "a screen that's always on plays, delivers and is promised all night" with scenarios {
+  with_server(() => {
+    shop = new_shop(usual_hours())
+    (_, window) = add_screen(shop.store, 60, always_on: true)
+    confirm_files(window, ["a"])
+    _ = created(log_in("admin").post("/stores/{shop.store}/notices", notice_body("Back at nine")))
+    wait_for(march("01 22:00:00"))
+    at_night = poll(window)
+    plays = at_night.plays_of(shop.a)
+    expect plays.size > 0 and plays.all(((_, until)) => until == march("02 22:00:00"))
+    expect at_night.seconds_of("notice") == 10
+    reply = report_plays(window, [play(shop.a, "21:30:00", 15)])
+    expect reply.int_at("plays.0.counted_seconds") == 15
+
+    wait_for(march("03 21:00:00"))
+    report = log_in("admin").get("/campaigns/{shop.a}/report")
+    expect [0, 1].map(at => report.int_at("screens.{at}.promised_seconds")) == [32_400, 54_000]
+  })
+}
