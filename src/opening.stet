@@ -250,3 +250,45 @@ pub fn Opening.longest_run(
 
   longest
 }
+
+fn overlap(a: [Window], b: [Window]) -> Bool {
+  a.any(one => b.any(other => one.start() < other.end() and other.start() < one.end()))
+}
+
+// Whether it's open for a scheduled second of a local day, from an instant on. The wall clock isn't
+// enough to go by, since the time may have passed, or be in an hour that the clocks skip.
+fn OpeningHours.opens_on(self, day: Int, when: Schedule, local_zone: Zone, from: Int) -> Bool {
+  // No zone is as much as a day from UTC.
+  (start, end) = ((day - 1) * day_seconds, (day + 2) * day_seconds)
+  overlap(@on(day), when.hours) and @airtime(when, local_zone, max(start, from), end) > 0
+}
+
+// Whether it's open for any scheduled second from an instant on. A schedule can run for thousands
+// of years, so this doesn't look at all of its days.
+fn OpeningHours.ever_opens(self, when: Schedule, local_zone: Zone, from: Int) -> Bool {
+  first = max(when.first_day.day_number(), from.floor_div(day_seconds) - 1)
+  last = when.last_day.day_number()
+  if not [0, 1, 2, 3, 4, 5, 6].any(day => overlap(@week.on(day), when.hours)) {
+    return @dates.any((date, _) => {
+      first <= date.day_number() <= last and @opens_on(date.day_number(), when, local_zone, from)
+    })
+  }
+
+  // Some weekday suits it, so this ends at about the first of those that no date replaces.
+  for day in first..=last {
+    if @opens_on(day, when, local_zone, from) { return true }
+  }
+
+  false
+}
+
+// Whether some of a schedule is still to come, and the store will be open for none of it.
+pub fn Opening.shuts_out(self, when: Schedule, local_zone: Zone, now: Int) -> Bool {
+  latest = @changes.last() else return false
+
+  // That's `now`, unless the clock has been set back.
+  since = max(latest.since.seconds(), now)
+  @airtime(when, local_zone, now, since) == 0
+    and not latest.hours.ever_opens(when, local_zone, since)
+    and always_open().ever_opens(when, local_zone, now)
+}

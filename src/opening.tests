@@ -122,3 +122,52 @@ test "airtime and runs agree with watching the wall clock and the door" (
 
   expect opening.longest_run(when, local_zone, from, until) == longest
 }
+
+// Each window is also tried alone, since a narrow schedule is more often shut out.
+test "a schedule is shut out if some of it is to come, and none of that is open" (
+  place: Place,
+  history: History,
+  drawn: DrawnSchedule,
+  start: Offset,
+) {
+  (opening, local_zone) = (place.opening(history), place.zone())
+  (now, end) = (place.instant(start), place.instant(16 * day_seconds))
+  whole = place.schedule(drawn)
+  for when in [whole] + whole.hours.map(window => Schedule { ..whole, hours: [window] }) {
+    is_to_come = not runs(Opening {}, when, local_zone, now, end).is_empty()
+    expect opening.shuts_out(when, local_zone, now)
+      == (is_to_come and runs(opening, when, local_zone, now, end).is_empty())
+  }
+}
+
+fn only_sundays(edges: Edges, dates: Map<Date, DayHours>) -> Opening {
+  week = Week { mon: [], tue: [], wed: [], thu: [], fri: [], sat: [], sun: windows(edges) }
+  hours = Frozen.of(OpeningHours { week, dates })
+  Opening { changes: [HoursChange { since: Moment.epoch(), hours }] }
+}
+
+test "an hour that the clocks skip isn't open time" {
+  place = Place.london_spring
+  opening = only_sundays([4, 8], Map())
+  for (days, is_shut_out) in [(8, true), (9, false)] {
+    when = Schedule { first_day: place.day(0), last_day: place.day(days) }
+    expect opening.shuts_out(when, place.zone(), place.instant(0)) == is_shut_out
+  }
+}
+
+test "a schedule that runs for thousands of years finds its one open day, however far off" {
+  place = Place.london_spring
+  last_day = Date.parse("9999-12-31") else panic("that's a date")
+  breakfasts = Schedule { first_day: place.day(0), last_day, hours: windows([24, 32]) }
+  (local_zone, now) = (place.zone(), place.instant(0))
+  expect only_sundays([32, 80], Map()).shuts_out(breakfasts, local_zone, now)
+
+  one_early_start = Map.of_pairs([(last_day, windows([31, 80]))])
+  expect not only_sundays([32, 80], one_early_start).shuts_out(breakfasts, local_zone, now)
+
+  closed_sundays =
+    Map.of(List.filled_by(366, at => at), week => (place.day(2 + 7 * week), windows([])))
+  opening = only_sundays([24, 80], closed_sundays)
+  expect not opening.shuts_out(breakfasts, local_zone, now)
+  expect opening.shuts_out(Schedule { ..breakfasts, last_day: place.day(7 * 366) }, local_zone, now)
+}

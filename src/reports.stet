@@ -1,16 +1,18 @@
 // The seconds that a campaign has been promised and delivered so far, in all and on each screen.
 import error
 import json { Json }
+import zone { Zone }
 import server/http { Request, SignedIn }
 import server/verbs { Verbs }
 import ./access
 import ./ledger
+import ./opening { Opening }
 import ./state { Campaign, database, Screen, State }
 
 pub fn add_routes(edit router: http.Router<Text>) { router.read("GET /campaigns/:id/report", show) }
 
 // Why a screen can't play the clip. A loop is too short if it can't hold the clip and its gap.
-type Obstacle = not_downloaded | loop_too_short
+type Obstacle = not_downloaded | loop_too_short | store_closed
 
 data ScreenLine {
   screen: Text,
@@ -32,9 +34,18 @@ data Report is Json {
   screens: List<ScreenLine>,
 }
 
-fn obstacle(state: State, campaign: Campaign, screen_id: Str, screen: Screen) -> Obstacle? {
+fn obstacle(
+  state: State,
+  campaign: Campaign,
+  screen_id: Str,
+  screen: Screen,
+  opening: Opening,
+  local_zone: Zone,
+  now: Moment,
+) -> Obstacle? {
   terms = campaign.terms
   if terms.seconds + terms.min_gap_seconds > screen.loop_seconds { return :loop_too_short }
+  if opening.shuts_out(terms.schedule, local_zone, now.seconds()) { return :store_closed }
   if state.downloads.read(screen_id, files => files.has(terms.file.sha256)) == true {
     none
   } else {
@@ -60,7 +71,11 @@ fn screen_lines(state: State, id: Str, campaign: Campaign, now: Moment) -> List<
         promised_seconds: promised,
         delivered_seconds: delivered,
         shortfall_seconds: max(promised - delivered, 0),
-        obstacle: if may_play { obstacle(state, campaign, screen_id, screen) } else { none },
+        obstacle: if may_play {
+          obstacle(state, campaign, screen_id, screen, opening, local_zone, now)
+        } else {
+          none
+        },
       })
     }
   }

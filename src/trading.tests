@@ -4,7 +4,7 @@ import time
 import server/scenarios { kill, start, TestClient }
 import ./scenes {
   add_advertiser, add_screen, add_store, Booking, confirm_files, date_hours, hours_body, log_in,
-  created, notice_body, object, play, report_plays, set_hours, usual_hours, wait_for, windows,
+  created, hash, notice_body, object, play, report_plays, set_hours, usual_hours, wait_for, windows,
   with_server,
 }
 
@@ -235,5 +235,51 @@ test "a screen that's always on plays, delivers and is promised all night" with 
     wait_for(march("03 21:00:00"))
     report = log_in("admin").get("/campaigns/{shop.a}/report")
     expect [0, 1].map(at => report.int_at("screens.{at}.promised_seconds")) == [32_400, 54_000]
+  })
+}
+
+// Returns each screen's obstacle, with "" for none.
+fn obstacles(id: Str) -> List<Text> {
+  report = json.parse(log_in("admin").get("/campaigns/{id}/report").body)
+  report.at("screens").items().map(line => line.at("obstacle").opt_text() else "")
+}
+
+fn early_booking() -> Booking {
+  Booking { advertiser: "", clip: "c", share: "10", from: "06:00", until: "08:00" }
+}
+
+test "a report says when a store won't be open for any of what's left of a campaign"
+    with scenarios {
+  with_server(() => {
+    shop = new_shop(usual_hours())
+    c = book(shop.store, early_booking())
+    wait_for(march("02 12:00:00"))
+    expect promised(c) == 0 and obstacles(c) == ["store_closed"]
+    expect shop.screen.get("/screen/files").text_at("fetch.0.sha256") == hash("c")
+
+    set_hours(shop.store, usual_hours([date_hours("2027-03-06", "07:00-21:00")]))
+    expect obstacles(c) == ["not_downloaded"]
+    confirm_files(shop.screen, ["a", "c"])
+    expect obstacles(c) == [""]
+
+    wait_for(march("02 23:00:00"))
+    expect obstacles(shop.a) == [""]
+    wait_for(march("06 12:00:00"))
+    expect promised(c) == 360 and obstacles(c) == ["store_closed"]
+  })
+}
+
+test "a closed store is no obstacle to a screen that's always on, or once a campaign is over"
+    with scenarios {
+  with_server(() => {
+    shop = new_shop(usual_hours())
+    _ = add_screen(shop.store, 60, always_on: true)
+    c = book(shop.store, Booking { ..early_booking(), last_day: "2027-03-02" })
+    too_long = book(shop.store, Booking { ..early_booking(), seconds: 61 })
+    expect obstacles(c) == ["store_closed", "not_downloaded"]
+    expect obstacles(too_long) == ["loop_too_short", "loop_too_short"]
+
+    wait_for(march("02 08:00:00"))
+    expect obstacles(c) == ["not_downloaded", "not_downloaded"]
   })
 }
