@@ -283,3 +283,25 @@ test "a closed store is no obstacle to a screen that's always on, or once a camp
     expect obstacles(c) == ["not_downloaded", "not_downloaded"]
   })
 }
+
+// Even weeks have the usual 72 hours, and odd weeks have 70.
+test "campaigns that run until 2099 are promised each week's own hours, for a year" with scenarios {
+  set_time_limit(120s)
+  with_server(() => {
+    shop = new_shop(usual_hours())
+    terms = Booking { advertiser: "", share: "1", last_day: "2099-12-31" }
+    ids = List.filled_by(49, _ => book(shop.store, terms))
+    early = book(shop.store, Booking { ..early_booking(), last_day: "2099-12-31" })
+    for week in 1..=52 {
+      wait_for(march("01 09:00:00") + 24h * 7 * week)
+      odd_hours = hours_body([windows("10:00-20:00"); 7])
+      set_hours(shop.store, if week % 2 == 0 { usual_hours() } else { odd_hours })
+    }
+
+    expect promised(ids[0]) == 26 * (72 + 70) * 36
+    expect promised(early) == 0 and obstacles(early) == ["store_closed"]
+
+    // They're all rivals, so the breaks leave room for three clips.
+    expect poll(shop.screen).seconds_of("campaign") == 45
+  })
+}

@@ -1,6 +1,7 @@
 // Runs the built server at its limits: the longest loop, and the most campaigns, categories,
-// notices and plays, with clips of one second. Then it kills the server, and checks that nothing
-// was lost. It runs in an empty folder, with the program's path in PROGRAM and its address in URL.
+// notices, plays and opening hours, with clips of one second. Then it kills the server, and checks
+// that nothing was lost. It runs in an empty folder, with the program's path in PROGRAM and its
+// address in URL.
 import exec
 import json
 import settings
@@ -52,6 +53,22 @@ fn new_terms(admin: web.Client, number: Int, schedule: Str) -> Text {
   "{terms},'schedule':{schedule}"
 }
 
+// Every day has 24 windows of this many minutes, one in each hour. There are 366 dates from today.
+fn largest_hours(minutes: Int) -> Text {
+  windows = List.filled_by(24, hour => {
+    end = 60 * hour + minutes
+    object(
+      "'from':'{hour.zero_pad(2)}:00','until':'{(end / 60).zero_pad(2)}:{(end % 60).zero_pad(2)}'"
+    )
+  })
+
+  hours = "[{windows.join(",")}]"
+  week = ["mon", "tue", "wed", "thu", "fri", "sat", "sun"].map(day => "'{day}':{hours}")
+  dates =
+    List.filled_by(366, at => object("'day':'{time.date(Clock.now() + 24h * at)}','hours':{hours}"))
+  object("'week':{object(week.join(","))},'dates':[{dates.join(",")}]")
+}
+
 // `campaigns` has the ids in the order of their numbers. The last one's file isn't confirmed.
 fn check_loop(screen: web.Client, campaigns: [Text]) {
   reply = json.parse(screen.get("/screen/loop").body)
@@ -85,6 +102,11 @@ fn main() {
     .at("key")
     .text()
   screen.auth = web.bearer_from_secret(copy key, url)
+
+  // The last of these hours are open all day, since their windows touch.
+  for minutes in 9..=60 {
+    _ = admin.request("/stores/{store}/hours", with_body("PUT", largest_hours(minutes)))
+  }
 
   schedule = object("'first_day':'2020-01-01','last_day':'9999-12-31'")
   campaigns = List.filled_by(campaign_count, number => {
@@ -127,6 +149,8 @@ fn main() {
   server = start()
   report = json.parse(admin.get("/campaigns/{campaigns[0]}/report").body)
   if report.at("delivered_seconds").int() != 10 { panic("the plays are lost, or counted twice") }
+  hours = json.parse(admin.get("/stores/{store}/hours").body)
+  if hours.at("dates").items().count() != 366 { panic("the hours are lost") }
   check_loop(screen, campaigns)
   if exec.stop(server, :term, 10s) is not :exited(0) { panic("the server didn't stop cleanly") }
 }
