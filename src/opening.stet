@@ -1,4 +1,6 @@
 // When a store is open. Instants and local seconds are as in schedule.stet.
+part proofs/opening
+
 import json { Json }
 import time { Date, DayNumber }
 import zone { Zone }
@@ -138,14 +140,23 @@ fn OpeningHours.stretch(self, local: Int) -> (Bool, Int) {
 }
 
 fn OpeningHours.airtime(self, when: Schedule, local_zone: Zone, from: Int, until: Int) -> Int {
+  claim result == @seconds_on_air(when, local_zone, from, until)
+
   var total = 0, at = from
   while at < until {
+    invariant from <= at <= max(from, until)
+      and total == @seconds_on_air(when, local_zone, from, at)
+
     (offset, end) = schedule.offset_span(local_zone, at, until)
+    spec start = at
     while at < end {
+      invariant start <= at <= end and total == @seconds_on_air(when, local_zone, from, at)
+
       (is_open, changes) = @stretch(at + offset)
       next = min(changes - offset, end)
+      proof stretch_is_counted(self, when, local_zone, from, at, next, is_open)
       if is_open {
-        total += when.seconds_before(next + offset) - when.seconds_before(at + offset)
+        total += when.airtime_at_offset(local_zone, offset, at, next)
       }
 
       at = next
@@ -161,13 +172,20 @@ pub fn Opening.airtime(self, when: Schedule, local_zone: Zone, from: Int, until:
 
   // Working back from the latest hours, each has the time from its `since` that's still left.
   var total = 0, end = until
-  for change in reverse @changes {
+  for number, change in reverse @changes {
+    invariant end <= from
+      or every later in number..@changes.size { end <= @changes[later].since.seconds() }
+    invariant total + @seconds_on_air(when, local_zone, from, end)
+      == @seconds_on_air(when, local_zone, from, until)
+
     if end <= from { return total }
     start = max(min(change.since.seconds(), end), from)
+    proof hours_in_force_are_counted(self, change.hours.value, when, local_zone, from, start, end)
     total += change.hours.value.airtime(when, local_zone, start, end)
     end = start
   }
 
+  proof time_before_any_hours_is_counted(self, when, local_zone, from, end)
   total + when.airtime(local_zone, from, end)
 }
 
@@ -180,7 +198,10 @@ fn Opening.stretch(self, local_zone: Zone, at: Int, limit: Int) -> (Bool, Int) {
   }
 
   var end = limit
-  for change in reverse @changes {
+  for number, change in reverse @changes {
+    invariant at < end <= limit
+    invariant every later in number..@changes.size { end <= @changes[later].since.seconds() }
+
     if change.since.seconds() <= at {
       (offset, offset_ends) = schedule.offset_span(local_zone, at, end)
       (is_open, changes) = change.hours.stretch(at + offset)

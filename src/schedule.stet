@@ -101,7 +101,7 @@ pub spec fn Schedule.seconds_on_air(self, local_zone: Zone, from: Int, until: In
 
 pub spec fn is_moment(instant: Int) -> Bool { -576_460_752_304 <= instant <= 576_460_752_303 }
 
-pub spec fn Schedule.has_local(self, local: Int) -> Bool {
+spec fn Schedule.has_local(self, local: Int) -> Bool {
   @first_day.day_number() <= local.floor_div(86_400) <= @last_day.day_number()
     and any window in @hours {
       window.from.minutes * 60 <= local.floor_mod(86_400) < window.until.minutes * 60
@@ -131,7 +131,7 @@ fn Schedule.break_end(self, local: Int) -> Int {
 }
 
 // Counts the scheduled local seconds before `local`.
-pub fn Schedule.seconds_before(self, local: Int) -> Int {
+fn Schedule.seconds_before(self, local: Int) -> Int {
   claim result == seconds_in(@hours, @elapsed(local))
 
   start = Int(@first_day.day_number()) * day_seconds
@@ -158,6 +158,27 @@ pub fn offset_span(local_zone: Zone, at: Int, limit: Int) -> (Int, Int) {
   moment = Moment.from_seconds(at)
   change = local_zone.next_change(moment)?.seconds() else limit
   (local_zone.offset_at(moment).seconds, min(change, limit))
+}
+
+// Counts the scheduled seconds between two instants that have the same offset.
+pub fn Schedule.airtime_at_offset(
+  self,
+  local_zone: Zone,
+  offset: Int,
+  from: Int,
+  until: Int,
+) -> Int {
+  proved require from <= until and -611_999 <= offset <= 611_999
+  proved require every instant in from..until {
+    if is_moment(instant) {
+      local_zone.offset_at(Moment.from_seconds(instant)).seconds == offset
+    }
+  }
+
+  claim result == @seconds_on_air(local_zone, from, until)
+
+  proof span_is_counted(self, local_zone, from, from, until, offset)
+  @seconds_before(until + offset) - @seconds_before(from + offset)
 }
 
 // Counts the scheduled seconds that really pass from one instant until another. An hour that the
