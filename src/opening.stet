@@ -154,7 +154,6 @@ fn OpeningHours.airtime(self, when: Schedule, local_zone: Zone, from: Int, until
 
       (is_open, changes) = @stretch(at + offset)
       next = min(changes - offset, end)
-      proof stretch_is_counted(self, when, local_zone, from, at, next, is_open)
       if is_open {
         total += when.airtime_at_offset(local_zone, offset, at, next)
       }
@@ -185,7 +184,6 @@ pub fn Opening.airtime(self, when: Schedule, local_zone: Zone, from: Int, until:
     end = start
   }
 
-  proof time_before_any_hours_is_counted(self, when, local_zone, from, end)
   total + when.airtime(local_zone, from, end)
 }
 

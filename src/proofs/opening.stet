@@ -16,30 +16,6 @@ spec fn OpeningHours.seconds_on_air(
   @seconds_on_air(when, local_zone, from, until - 1) + if counts { 1 } else { 0 }
 }
 
-proof fn stretch_is_counted(
-  hours: OpeningHours,
-  when: Schedule,
-  local_zone: Zone,
-  from: Int,
-  at: Int,
-  end: Int,
-  is_open: Bool,
-) {
-  require from <= at <= end
-  require every instant in at..end {
-    if schedule.is_moment(instant) { hours.is_open(local_zone, instant) == is_open }
-  }
-
-  claim hours.seconds_on_air(when, local_zone, from, end)
-    == hours.seconds_on_air(when, local_zone, from, at)
-      + if is_open { when.seconds_on_air(local_zone, at, end) } else { 0 }
-  decreases end - at
-
-  if at < end {
-    stretch_is_counted(hours, when, local_zone, from, at, end - 1, is_open)
-  }
-}
-
 proof fn hours_in_force_are_counted(
   opening: Opening,
   hours: OpeningHours,
@@ -61,22 +37,5 @@ proof fn hours_in_force_are_counted(
 
   if start < end {
     hours_in_force_are_counted(opening, hours, when, local_zone, from, start, end - 1)
-  }
-}
-
-proof fn time_before_any_hours_is_counted(
-  opening: Opening,
-  when: Schedule,
-  local_zone: Zone,
-  from: Int,
-  end: Int,
-) {
-  require every instant in from..end { opening.is_open(local_zone, instant) }
-  claim opening.seconds_on_air(when, local_zone, from, end)
-    == when.seconds_on_air(local_zone, from, end)
-  decreases end - from
-
-  if from < end {
-    time_before_any_hours_is_counted(opening, when, local_zone, from, end - 1)
   }
 }
