@@ -1,4 +1,3 @@
-import arrays
 import tzdata
 import ./schedule { ClockTime }
 
@@ -41,7 +40,7 @@ type History = List<DrawnChange> where it.size <= 4
 
 fn Place.opening(self, history: History) -> Opening {
   changes = history.map(drawn => {
-    [mon, tue, wed, thu, fri, sat, sun] = arrays.map(drawn.week, windows)
+    [mon, tue, wed, thu, fri, sat, sun] = drawn.week.map(windows) else panic("that's a week")
     dates = Map.of(drawn.dates, ((day, edges)) => (@day(day), windows(edges)))
     hours = OpeningHours { week: Week { mon, tue, wed, thu, fri, sat, sun }, dates }
     HoursChange { since: Moment.from_seconds(@instant(drawn.since)), hours: Frozen.of(hours) }
