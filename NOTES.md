@@ -76,6 +76,7 @@ Loops
 Opening hours
 - New hours apply from the second in which they're saved, so a date that's today changes only the
   rest of today. Of two changes in one second, the later applies. Earlier time keeps its own hours.
+- A play that's reported before it ends stays counted, even if the store is then closed during it.
 - Past dates are kept and shown, and change nothing.
 - A store that never had hours is always open.
 - Notices and the files to fetch ignore opening hours. A screen that's always on ignores them in
