@@ -1,7 +1,10 @@
 # Notes
 
 ## Open questions
-None.
+- Should moving a last day reach into the past? The ticket says that plays and the report go by the
+  new day. But that would break rule 5 where the old or the new day is already over in a store. So
+  the move is accepted, and applies from then on. A campaign that's cut back to yesterday keeps what
+  it was promised today, and one that's extended after it ended isn't promised the time in between.
 
 ## Rules that must always hold
 1. Clips and filler add up to exactly the loop's length.
@@ -22,6 +25,8 @@ None.
 9. A campaign is never promised, or sent to play in, a second when its store is closed, except on a
    screen that's always on.
 10. Changing a store's hours never changes what was promised or delivered before the change.
+11. Only a marketer or an admin moves a campaign's last day, and none of its other terms change.
+12. No new loop has a campaign playing past its current last day.
 
 ## Other rules
 Loops
@@ -39,7 +44,7 @@ Loops
   ahead of its promise sits loops out. A very small share doesn't play in every loop.
 - A shortfall is made up on the same screen, in whole plays, at up to twice the usual plays, and
   only within the campaign's dates and hours, while the store is open. It waits through closed time.
-  What's still missing when the campaign ends stays in the report.
+  What's still missing when the campaign ends stays in the report, and is made up if days are added.
 - Make-up that doesn't fit may take time from other campaigns, which catch up in later loops. If
   they can't lend enough, one that's short by part of a clip has that play early, in place of filler.
 - When not everything fits, the campaign that has had least of this hour's promise goes first. But
@@ -71,7 +76,8 @@ Loops
 - A clip doesn't play on a screen whose loop is shorter than the clip and its gap together.
 - A slot's `until` is at most a day ahead, and a campaign's is never past closing, by the hours saved
   at the poll. So a screen that's cut off can show a stopped campaign, newly made rivals together, or
-  a campaign in hours that were closed since, for that long, and then shows only filler.
+  a campaign in hours that were closed or days that were cut since, for that long, and then shows
+  only filler.
 
 Opening hours
 - New hours apply from the second in which they're saved, so a date that's today changes only the
@@ -83,14 +89,21 @@ Opening hours
   every way.
 
 Campaigns and reports
-- A campaign can't be edited: stop it and book another. It's refused if its gap leaves no room for
-  its share, or if its last day is before yesterday in UTC.
+- A campaign is refused if its gap leaves no room for its share, or if its last day is before
+  yesterday in UTC. Only its last day can be edited. For any other change, stop it and book another.
+- A last day can be moved either way, any number of times, even after the campaign has ended. The new
+  day applies from the second in which it's saved. Earlier seconds, and late reports of plays in
+  them, go by the last day that it had then.
+- A move is refused for the first that applies of: the campaign was stopped (`campaign_stopped`), the
+  day is before yesterday in UTC (`in_the_past`), and it's before the first day (`before_first_day`).
+  That goes for the day that it already has too, which otherwise gets 200 and changes nothing.
 - A campaign is promised its share of every second in its dates and local hours when the store is
   open, on each screen that it's booked for, even one that's switched off.
 - A promise starts when the campaign is booked or the screen is added, whichever is later, and ends
   when either is stopped or retired. It's rounded down to whole seconds on each screen.
 - The server's clock is taken to be right. If it's set back an hour and a campaign is then stopped,
-  that hour's promise is lost. Opening hours that are saved then apply to that hour too.
+  that hour's promise is lost. Opening hours that are saved then apply to that hour too. So does a
+  last day, though never from before the campaign's previous move.
 - Only the seconds of a play that fall inside the campaign's booked time count, and only if the store
   was open, by the hours in force when it played. A play with no such second is `off_schedule`. One
   that ends more than 60 seconds in the future, or is longer than its clip, doesn't count.
@@ -113,6 +126,8 @@ Limits
 - There can be 1,000 campaigns that are running or waiting, 200 notices in a store (counting those
   that have expired), 20 categories for an advertiser, 24 windows in a day and 366 dates in a store's
   hours.
+- A campaign counts toward the 1,000 until it's stopped or its last day is before yesterday in UTC.
+  Extending it after that needs a free place, as a booking does, or gets 409 `too_many_campaigns`.
 - A report has up to 1,000 plays. A screen's request can be 1 MiB, which is about 15,000 hashes.
   So can a store's hours. Any other can be 64 KiB, which is about 1,900 stores named in a
   campaign.
