@@ -23,7 +23,7 @@ pub fn add_routes(edit router: http.Router<Text>) {
 data CampaignView is Json { id: Text, terms: Terms, booked_at: Moment, stopped_at: Moment? }
 
 fn view(id: Str, campaign: Campaign) -> CampaignView {
-  Campaign { terms, booked_at, stopped_at } = campaign
+  Campaign { terms, booked_at, stopped_at, moves: _ } = campaign
   CampaignView { id, terms, booked_at, stopped_at }
 }
 

@@ -7,6 +7,15 @@ import ./opening { HoursChange, Opening }
 import ./planner { whole_share }
 import ./state { Campaign, Screen }
 
+// Whether a second is in a campaign's dates and hours, by the last day that it had in that second.
+spec fn is_scheduled(campaign: Campaign, local_zone: Zone, instant: Int) -> Bool {
+  current = campaign.terms.schedule
+  next_move = campaign.moves.first_where(each => instant < each.at.seconds())
+    else return current.is_on_air(local_zone, instant)
+  current.ending_on(next_move.old_last_day) is some(earlier)
+    and earlier.is_on_air(local_zone, instant)
+}
+
 // Whether a campaign is due on a screen in this second. Nothing is due before it was booked or the
 // screen was added, or after either was ended, or while the store is closed.
 pub spec fn is_due(
@@ -17,7 +26,7 @@ pub spec fn is_due(
   instant: Int,
 ) -> Bool {
   campaign.terms.covers(screen.store)
-    and campaign.terms.schedule.is_on_air(local_zone, instant)
+    and is_scheduled(campaign, local_zone, instant)
     and opening.is_open(local_zone, instant)
     and campaign.booked_at.seconds() <= instant
     and screen.added_at.seconds() <= instant
@@ -57,7 +66,29 @@ pub fn airtime(
   start = max(from, max(campaign.booked_at, screen.added_at).seconds())
   end = min(campaign.stopped_at?.seconds() else until, screen.retired_at?.seconds() else until)
   proof due_is_on_air_between(campaign, screen, opening, local_zone, from, until, start, end)
-  opening.airtime(campaign.terms.schedule, local_zone, start, min(end, until))
+  scheduled_airtime(campaign, opening, local_zone, start, min(end, until))
+}
+
+// Counts the open seconds in a campaign's dates and hours. Each of its last days has the time
+// until it was moved.
+fn scheduled_airtime(
+  campaign: Campaign,
+  opening: Opening,
+  local_zone: Zone,
+  from: Int,
+  until: Int,
+) -> Int {
+  current = campaign.terms.schedule
+  var total = 0, at = from
+  for move in campaign.moves {
+    end = min(move.at.seconds(), until)
+    if end <= at { continue }
+    earlier = current.ending_on(move.old_last_day) else panic("a first day never changes")
+    total += opening.airtime(earlier, local_zone, at, end)
+    at = end
+  }
+
+  total + opening.airtime(current, local_zone, at, until)
 }
 
 // Stopping a campaign or retiring a screen doesn't change what was due before then.

@@ -66,6 +66,17 @@ pub data Schedule { first_day: Date, last_day: Date, hours: Hours = all_day }
 
 pub Schedule is Json
 
+// Returns none if it would end before it starts.
+pub fn Schedule.ending_on(self, last_day: Date) -> Schedule? {
+  claim (result is none) == (last_day < @first_day)
+  claim if result is some(moved) {
+    moved.first_day == @first_day and moved.last_day == last_day and moved.hours == @hours
+  }
+
+  if last_day < @first_day { return none }
+  Schedule { ..self, last_day }
+}
+
 // What the claims mean by "on its dates and in its local hours".
 pub spec fn Schedule.is_on_air(self, local_zone: Zone, instant: Int) -> Bool {
   is_moment(instant)

@@ -98,7 +98,18 @@ pub fn Terms.covers(self, store_id: Str) -> Bool {
   @stores?.has(store_id) else true
 }
 
-pub data Campaign { terms: Terms, booked_at: Moment, stopped_at: Moment? = none }
+// A change of a campaign's last day, with the day that it had until then.
+pub data Move { at: Moment, old_last_day: Date }
+
+// `terms` has the current last day, and `moves` has the earlier ones, in the order that it had
+// them.
+pub data Campaign {
+  terms: Terms,
+  booked_at: Moment,
+  stopped_at: Moment? = none,
+  moves: List<Move> = [],
+}
+
 pub data CampaignIndexes { runs_until: store.Index<Date> }
 
 pub CampaignIndexes is store.Indexes<Text, Campaign> {
