@@ -1,5 +1,8 @@
-import server/scenarios { hour, wait }
-import ./scenes { add_advertiser, add_store, Booking, manager, marketer, with_server }
+import server/scenarios { day, hour, wait }
+import ./scenes {
+  add_advertiser, add_screen, add_store, Booking, confirm_files, manager, marketer, object,
+  put_last_day, with_server,
+}
 
 test "a marketer books a campaign and stops it, and a manager can't" with scenarios {
   with_server(() => {
@@ -42,5 +45,69 @@ test "terms that can't be met are refused" with scenarios {
     ] {
       expect mia.post("/campaigns", booking.body()).status() == 400
     }
+  })
+}
+
+test "moving a last day changes only that day, and sending it again changes nothing"
+    with scenarios {
+  with_server(() => {
+    mia = marketer("mia")
+    id = Booking { advertiser: add_advertiser(mia, "cola"), last_day: "2027-03-05" }.book(mia)
+    wait(27 * hour)
+    one = mia.get("/campaigns/{id}").body.replace("2027-03-05", "2027-03-10")
+    all = mia.get("/campaigns").body.replace("2027-03-05", "2027-03-10")
+    for _ in 0..2 {
+      reply = put_last_day(mia, id, "2027-03-10")
+      expect reply.status() == 200 and reply.body == one
+      expect mia.get("/campaigns/{id}").body == one and mia.get("/campaigns").body == all
+    }
+  })
+}
+
+test "a new last day is checked as at booking" with scenarios {
+  with_server(() => {
+    mia = marketer("mia")
+    advertiser = add_advertiser(mia, "cola")
+    a = Booking { advertiser, last_day: "2027-03-05" }.book(mia)
+    b = Booking { advertiser, first_day: "2027-03-10", last_day: "2027-03-20" }.book(mia)
+    too_early = put_last_day(mia, b, "2027-03-09")
+    expect too_early.status() == 400 and too_early.text_at("error") == "before_first_day"
+    expect put_last_day(mia, b, "2027-03-10").status() == 200
+
+    wait(3 * day)
+    past = put_last_day(mia, a, "2027-03-02")
+    expect past.status() == 400 and past.text_at("error") == "in_the_past"
+    for members in [
+      "", "'last_day':null", "'last_day':'2027-02-30'", "'last_day':'2027-03-10','share_percent':5",
+    ] {
+      expect mia.put("/campaigns/{a}/last_day", object(members)).status() == 400
+    }
+
+    expect mia.get("/campaigns/{a}").text_at("terms.schedule.last_day") == "2027-03-05"
+
+    wait(3 * day)
+    expect put_last_day(mia, a, "2027-03-05").text_at("error") == "in_the_past"
+  })
+}
+
+test "only a marketer moves a last day, and a stopped campaign stays stopped" with scenarios {
+  with_server(() => {
+    (mia, store) = (marketer("mia"), add_store("UTC"))
+    (_, screen) = add_screen(store, 60)
+    confirm_files(screen, ["a"])
+    id = Booking { advertiser: add_advertiser(mia, "cola"), last_day: "2027-03-05" }.book(mia)
+    expect put_last_day(manager("max", store), id, "2027-03-10").status() == 403
+    expect put_last_day(screen, id, "2027-03-10").status() == 401
+    expect put_last_day(mia, "unknown", "2027-03-10").status() == 404
+    expect screen.get("/screen/loop?after=none").contains(id)
+
+    stopped = mia.post("/campaigns/{id}/stop", "").body
+    for last_day in ["2027-03-10", "2027-03-05"] {
+      reply = put_last_day(mia, id, last_day)
+      expect reply.status() == 409 and reply.text_at("error") == "campaign_stopped"
+    }
+
+    expect mia.get("/campaigns/{id}").body == stopped
+    expect not screen.get("/screen/loop?after=none").contains(id)
   })
 }

@@ -4,7 +4,7 @@ import server/request_search
 import server/scenarios
 import ./scenes {
   add_advertiser, add_screen, add_store, Booking, confirm_files, date_hours, hours_body, log_in,
-  manager, marketer, notice_body, play, report_plays, windows, with_server,
+  manager, marketer, notice_body, play, put_last_day, report_plays, windows, with_server,
 }
 
 fn split_hours() -> Text {
@@ -17,6 +17,7 @@ fn set_up_chain(name: Str) -> Customer {
   (mia, max) = (marketer("{name}-marketer"), manager("{name}-manager", store))
   (_, screen) = add_screen(store, 60)
   campaign = Booking { advertiser: add_advertiser(mia, "cola") }.book(mia)
+  _ = put_last_day(mia, campaign, "2027-04-07")
   _ = max.post("/stores/{store}/notices", notice_body("Hello from {name}"))
   _ = max.put("/stores/{store}/hours", split_hours())
   confirm_files(screen, ["a"])
@@ -39,6 +40,7 @@ fn set_up_store(name: Str) -> Customer {
 
   // Rivalries are the whole chain's, so a shared category would rightly change both stores' loops.
   campaign = Booking { advertiser: add_advertiser(mia, name), store }.book(mia)
+  _ = put_last_day(mia, campaign, "2027-04-07")
   notice = notice_body("Hello from {name}", "b", [("08:00", "20:00")])
   _ = max.post("/stores/{store}/notices", notice.replace("b.mp4", "{name}.mp4"))
   _ = max.put("/stores/{store}/hours", split_hours())

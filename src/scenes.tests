@@ -85,6 +85,10 @@ pub fn Booking.body(self) -> Text {
 
 pub fn Booking.book(self, by: TestClient) -> Text { created(by.post("/campaigns", @body())) }
 
+pub fn put_last_day(by: TestClient, campaign: Str, day: Str) -> Reply {
+  by.put("/campaigns/{campaign}/last_day", object("'last_day':'{day}'"))
+}
+
 // A notice of 10 seconds, for all of March.
 pub fn notice_body(text: Str, clip: Str? = none, hours: [(Str, Str)] = []) -> Text {
   windows = hours.map(((from, until)) => object("'from':'{from}','until':'{until}'")).join(",")

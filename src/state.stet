@@ -110,6 +110,18 @@ pub data Campaign {
   moves: List<Move> = [],
 }
 
+// Whether this differs from `before` only in its last day, and in a record of moving that `now`.
+pub fn Campaign.is_moved_from(self, before: Campaign, now: Moment) -> Bool {
+  (was, moved) = (before.terms.schedule, @terms.schedule)
+  moved.first_day == was.first_day
+    and moved.hours == was.hours
+    and self == Campaign {
+      ..before,
+      terms: Terms { ..before.terms, schedule: moved },
+      moves: before.moves + [Move { at: now, old_last_day: was.last_day }],
+    }
+}
+
 pub data CampaignIndexes { runs_until: store.Index<Date> }
 
 pub CampaignIndexes is store.Indexes<Text, Campaign> {
@@ -308,13 +320,19 @@ pub State is saved_state.Stored {
     kept_booking = tx.keeps_rule("only a marketer changes a campaign", booked_by_marketer)
     proved require kept_booking
 
-    only_stopped = campaigns.all_changes(before.campaigns, (_, was, now) => {
-      old_campaign = was else return now?.booked_at == tx.now and now?.stopped_at is none
-      old_campaign.stopped_at is none and now == Campaign { ..old_campaign, stopped_at: tx.now }
+    only_stopped_or_moved = campaigns.all_changes(before.campaigns, (_, was, now) => {
+      campaign = now else return false
+      old_campaign = was
+        else return campaign == Campaign { terms: campaign.terms, booked_at: tx.now }
+      old_campaign.stopped_at is none
+        and (campaign == Campaign { ..old_campaign, stopped_at: tx.now }
+          or campaign.is_moved_from(old_campaign, tx.now))
     })
 
-    kept_terms =
-      tx.keeps_rule("a campaign can be stopped, but not backdated or rewritten", only_stopped)
+    kept_terms = tx.keeps_rule(
+      "a campaign can be stopped or have its last day moved, but isn't backdated or rewritten",
+      only_stopped_or_moved,
+    )
     proved require kept_terms
 
     by_manager = notices.all_changes(before.notices, ((store_id, _), _, _) => {

@@ -1,5 +1,7 @@
 // These tests break each rule in `State.rules` on purpose. The routes never do, so nothing else
 // would notice if a rule were weakened or removed.
+import time { DayNumber }
+import ./schedule { ClockTime, Window }
 
 // When each change is made.
 const present = Moment.from_seconds(1_000)
@@ -62,7 +64,10 @@ fn sample_state() -> State {
 
 // Returns whether the rules let this user make this edit. The user "admin" is an admin.
 fn is_allowed(user_id: Str, make_edit: fn(edit State)) -> Bool {
-  before = sample_state()
+  is_allowed_from(sample_state(), user_id, make_edit)
+}
+
+fn is_allowed_from(before: State, user_id: Str, make_edit: fn(edit State)) -> Bool {
   role = if user_id == "admin" { admin_role } else { 0 }
   var after = copy before, tx = saved_state.fake_tx(user_id, present, role)
   make_edit(edit after)
@@ -153,7 +158,7 @@ test "only a marketer changes an advertiser, and nobody removes one" {
   expect not is_allowed("mia", state => state.advertisers.remove("fizz"))
 }
 
-test "only a marketer changes a campaign, and only by stopping it now" {
+test "only a marketer stops a campaign, as of now and with the same terms" {
   stopped = Campaign { ..sample_campaign(), stopped_at: present }
   backdated = Campaign { ..stopped, stopped_at: present - 1h }
   smaller = Campaign { ..stopped, terms: Terms { ..stopped.terms, share_percent: 5 } }
@@ -162,6 +167,62 @@ test "only a marketer changes a campaign, and only by stopping it now" {
   expect not is_allowed("mia", state => state.campaigns.put("spring", backdated))
   expect not is_allowed("mia", state => state.campaigns.put("spring", smaller))
   expect not is_allowed("mia", state => state.campaigns.remove("spring"))
+}
+
+// The sample campaign, with its last day just moved from day 9.
+fn moved_to(day: DayNumber) -> Campaign {
+  var campaign = sample_campaign()
+  campaign.terms.schedule = Schedule { ..sample_schedule(), last_day: Date.from_day_number(day) }
+  campaign.moves = [Move { at: present, old_last_day: Date.from_day_number(9) }]
+  campaign
+}
+
+fn may_save(user_id: Str, campaign: Campaign, was: Campaign = sample_campaign()) -> Bool {
+  var before = sample_state()
+  before.campaigns.put("spring", was)
+  is_allowed_from(before, user_id, state => state.campaigns.put("spring", campaign))
+}
+
+test "only a marketer moves a last day, and nothing else changes with it" {
+  moved = moved_to(each(5, 20))
+  expect may_save("mia", moved) and may_save("admin", moved)
+  expect not may_save("max", moved) and not may_save("key:window", moved)
+  expect not may_save("mia", Campaign { ..moved, booked_at: present })
+
+  when = moved.terms.schedule
+  mornings = Window { from: ClockTime { minutes: 0 }, until: ClockTime { minutes: 720 } }
+  for terms in [
+    Terms { ..moved.terms, share_percent: 5 },
+    Terms { ..moved.terms, schedule: Schedule { ..when, first_day: Date.from_day_number(1) } },
+    Terms { ..moved.terms, schedule: Schedule { ..when, hours: [mornings] } },
+  ] {
+    expect not may_save("mia", Campaign { ..moved, terms })
+  }
+}
+
+test "each move is recorded as it happens, and never made up or forgotten" {
+  moved = moved_to(20)
+  record = moved.moves[0]
+  expect not may_save("mia", Campaign { ..moved, moves: [] })
+  for wrong in [
+    Move { ..record, at: present - 1s },
+    Move { ..record, old_last_day: Date.from_day_number(8) },
+  ] {
+    expect not may_save("mia", Campaign { ..moved, moves: [wrong] })
+  }
+
+  next = Move { at: present, old_last_day: Date.from_day_number(20) }
+  expect may_save("mia", Campaign { ..moved_to(5), moves: [record, next] }, was: moved)
+  expect not may_save("mia", Campaign { ..moved_to(5), moves: [next] }, was: moved)
+
+  new = Campaign { ..moved, booked_at: present }
+  expect not is_allowed("mia", state => state.campaigns.put("summer", new))
+}
+
+test "a stopped campaign keeps its last day, and stays stopped" {
+  stopped = Campaign { ..sample_campaign(), stopped_at: present }
+  expect not may_save("mia", Campaign { ..moved_to(20), stopped_at: present }, was: stopped)
+  expect not may_save("mia", moved_to(20), was: stopped)
 }
 
 test "only a store's managers change its notices" {
