@@ -9,29 +9,29 @@ import ./scenes {
 }
 
 // Takes a day of March 2027 and a time in UTC, such as "02 09:00:00".
-fn march(when: Str) -> Moment {
+pub fn march(when: Str) -> Moment {
   time.parse("2027-03-{when.replace(" ", "T")}Z") else panic("that's a time")
 }
 
 // A store with one screen, whose loop is 60 seconds. `a` is a clip of 15 seconds at 25%, all day
-// for all of March.
-data Shop { store: Text, screen_id: Text, screen: TestClient, a: Text }
+// from 1 March.
+pub data Shop { store: Text, screen_id: Text, screen: TestClient, a: Text }
 
-fn book(store: Str, terms: Booking) -> Text {
+pub fn book(store: Str, terms: Booking) -> Text {
   admin = log_in("admin")
   Booking { ..terms, store, advertiser: add_advertiser(admin, "for-{terms.clip}") }.book(admin)
 }
 
 // It all happens in the first second of 09:00 on Monday 1 March.
-fn new_shop(hours: Str?, time_zone: Str = "UTC") -> Shop {
+pub fn new_shop(hours: Str?, time_zone: Str = "UTC", last_day: Str = "2027-03-31") -> Shop {
   store = add_store(time_zone)
   if hours is some(body) { set_hours(store, body) }
   (screen_id, screen) = add_screen(store, 60)
   confirm_files(screen, ["a"])
-  Shop { store, screen_id, screen, a: book(store, Booking { advertiser: "" }) }
+  Shop { store, screen_id, screen, a: book(store, Booking { advertiser: "", last_day }) }
 }
 
-fn promised(id: Str) -> Int {
+pub fn promised(id: Str) -> Int {
   log_in("admin").get("/campaigns/{id}/report").int_at("promised_seconds")
 }
 
@@ -111,15 +111,15 @@ test "the night that the clocks go forward is promised an hour less" with scenar
   })
 }
 
-data Slot { kind: Text, seconds: Int, id: Text?, until: Moment? }
-data Loop is Json { composed_at: Moment, slots: List<Slot> }
+pub data Slot { kind: Text, seconds: Int, id: Text?, until: Moment? }
+pub data Loop is Json { composed_at: Moment, slots: List<Slot> }
 
-fn poll(screen: TestClient) -> Loop {
+pub fn poll(screen: TestClient) -> Loop {
   json.decode<Loop>(screen.get("/screen/loop?after=none").body)
 }
 
 // Returns the seconds into the loop at which each of a campaign's plays starts, and its `until`.
-fn Loop.plays_of(self, id: Str) -> List<(Int, Moment?)> {
+pub fn Loop.plays_of(self, id: Str) -> List<(Int, Moment?)> {
   var found = List<(Int, Moment?)>(), start = 0
   for slot in @slots {
     if slot.id == id { found.push((start, slot.until)) }
@@ -173,7 +173,7 @@ test "closing a store takes campaigns out of the very next loop" with scenarios 
 }
 
 // Polls and reports every pass between two times. Returns the most plays of `a` in one loop.
-fn Shop.trade(self, from: Str, until: Str) -> Int {
+pub fn Shop.trade(self, from: Str, until: Str) -> Int {
   var most = 0
   wait_for(march(from))
   while Clock.now() < march(until) {
@@ -190,7 +190,7 @@ fn Shop.trade(self, from: Str, until: Str) -> Int {
   most
 }
 
-fn shortfall(id: Str) -> Int {
+pub fn shortfall(id: Str) -> Int {
   log_in("admin").get("/campaigns/{id}/report").int_at("shortfall_seconds")
 }
 
@@ -239,12 +239,12 @@ test "a screen that's always on plays, delivers and is promised all night" with 
 }
 
 // Returns each screen's obstacle, with "" for none.
-fn obstacles(id: Str) -> List<Text> {
+pub fn obstacles(id: Str) -> List<Text> {
   report = json.parse(log_in("admin").get("/campaigns/{id}/report").body)
   report.at("screens").items().map(line => line.at("obstacle").opt_text() else "")
 }
 
-fn early_booking() -> Booking {
+pub fn early_booking() -> Booking {
   Booking { advertiser: "", clip: "c", share: "10", from: "06:00", until: "08:00" }
 }
 
