@@ -9,7 +9,7 @@ import ./access
 import ./paging { Listing, Wanted }
 import ./planner { whole_share }
 import ./schedule
-import ./state { Campaign, database, Move, Terms }
+import ./state { Campaign, database, Move, State, Terms }
 
 // Each poll looks at every campaign that hasn't finished.
 const max_unfinished = 1_000
@@ -38,6 +38,12 @@ fn require_not_past(last_day: Date, now: Moment) {
   error.check(last_day >= schedule.earliest_date(now), "its last day has passed", "in_the_past")
 }
 
+fn require_room(state: State, now: Moment) {
+  if state.unfinished_campaigns(now).size >= max_unfinished {
+    fail error.conflict("too many campaigns are running or waiting", code: "too_many_campaigns")
+  }
+}
+
 fn book(caller: SignedIn<Text>, request: Request, terms: Terms) -> Response {
   database.write(request, caller, (state, tx) => {
     access.require_change_by_marketer(state, tx)
@@ -52,9 +58,7 @@ fn book(caller: SignedIn<Text>, request: Request, terms: Terms) -> Response {
       "its spacing leaves no room for its share",
       "share_too_large",
     )
-    if state.unfinished_campaigns(tx.now).size >= max_unfinished {
-      fail error.conflict("too many campaigns are running or waiting", code: "too_many_campaigns")
-    }
+    require_room(state, tx.now)
 
     (id, campaign) = (tx.new_id(), Campaign { terms, booked_at: tx.now })
     state.campaigns.insert(id, campaign)
@@ -92,6 +96,10 @@ fn move_last_day(caller: SignedIn<Text>, request: Request, id: Str, new: NewLast
     moved = campaign.terms.schedule.ending_on(new.last_day)
       else fail error.bad_request("it can't end before it starts", code: "before_first_day")
     old_last_day = campaign.terms.schedule.last_day
+
+    // A campaign that has finished gave up its place.
+    if old_last_day < schedule.earliest_date(tx.now) { require_room(state, tx.now) }
+
     if new.last_day != old_last_day {
       campaign.terms.schedule = moved
       campaign.moves.push(Move { at: tx.now, old_last_day })

@@ -111,3 +111,24 @@ test "only a marketer moves a last day, and a stopped campaign stays stopped" wi
     expect not screen.get("/screen/loop?after=none").contains(id)
   })
 }
+
+test "extending a finished campaign needs a place among those that are running" with scenarios {
+  set_time_limit(120s)
+  with_server(() => {
+    mia = marketer("mia")
+    booking = Booking { advertiser: add_advertiser(mia, "cola") }
+    finished = Booking { ..booking, last_day: "2027-03-01" }.book(mia)
+    ended_yesterday = Booking { ..booking, last_day: "2027-03-02" }.book(mia)
+    wait(2 * day)
+    running = List.filled_by(999, _ => booking.book(mia))
+    expect mia.post("/campaigns", booking.body()).status() == 409
+
+    refusal = put_last_day(mia, finished, "2027-03-10")
+    expect refusal.status() == 409 and refusal.text_at("error") == "too_many_campaigns"
+    expect put_last_day(mia, ended_yesterday, "2027-03-10").status() == 200
+    expect put_last_day(mia, running[0], "2027-04-10").status() == 200
+
+    _ = mia.post("/campaigns/{running[0]}/stop", "")
+    expect put_last_day(mia, finished, "2027-03-10").status() == 200
+  })
+}

@@ -118,6 +118,12 @@ fn main() {
     panic("there's no limit on campaigns")
   }
 
+  // Every campaign's last day is moved, and the first one's 2,000 times more.
+  for at, id in campaigns + List.filled(2_000, campaigns[0]) {
+    last_day = object("'last_day':'9999-12-{29 + at % 2}'")
+    _ = admin.request("/campaigns/{id}/last_day", with_body("PUT", last_day))
+  }
+
   if json.parse(screen.get("/screen/files").body).at("fetch").items().count() != campaign_count {
     panic("the list of files is wrong")
   }
@@ -149,6 +155,11 @@ fn main() {
   server = start()
   report = json.parse(admin.get("/campaigns/{campaigns[0]}/report").body)
   if report.at("delivered_seconds").int() != 10 { panic("the plays are lost, or counted twice") }
+  moved = json.parse(admin.get("/campaigns/{campaigns[0]}").body)
+  if moved.at("terms").at("schedule").at("last_day").text() != "9999-12-30" {
+    panic("a move is lost")
+  }
+
   hours = json.parse(admin.get("/stores/{store}/hours").body)
   if hours.at("dates").items().count() != 366 { panic("the hours are lost") }
   check_loop(screen, campaigns)
