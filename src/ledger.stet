@@ -5,6 +5,7 @@ part proofs/ledger
 import zone { Zone }
 import ./opening { HoursChange, Opening }
 import ./planner { whole_share }
+import ./schedule { Schedule }
 import ./state { Campaign, Screen }
 
 // Whether a second is in a campaign's dates and hours, by the last day that it had in that second.
@@ -65,7 +66,7 @@ pub fn airtime(
 
   start = max(from, max(campaign.booked_at, screen.added_at).seconds())
   end = min(campaign.stopped_at?.seconds() else until, screen.retired_at?.seconds() else until)
-  proof due_is_on_air_between(campaign, screen, opening, local_zone, from, until, start, end)
+  proof due_is_scheduled_between(campaign, screen, opening, local_zone, from, until, start, end)
   scheduled_airtime(campaign, opening, local_zone, start, min(end, until))
 }
 
@@ -78,16 +79,32 @@ fn scheduled_airtime(
   from: Int,
   until: Int,
 ) -> Int {
+  claim result == seconds_scheduled(campaign, opening, local_zone, from, until)
+
   current = campaign.terms.schedule
   var total = 0, at = from
-  for move in campaign.moves {
+  for number, move in campaign.moves {
+    invariant from <= at <= max(from, until)
+      and total == seconds_scheduled(campaign, opening, local_zone, from, at)
+    invariant at >= until or every done in 0..number { campaign.moves[done].at.seconds() <= at }
+
     end = min(move.at.seconds(), until)
     if end <= at { continue }
     earlier = current.ending_on(move.old_last_day) else panic("a first day never changes")
+    proof schedule_in_force_is_counted(campaign, opening, earlier, local_zone, from, at, end)
     total += opening.airtime(earlier, local_zone, at, end)
     at = end
   }
 
+  proof schedule_in_force_is_counted(
+    campaign,
+    opening,
+    current,
+    local_zone,
+    from,
+    at,
+    max(at, until),
+  )
   total + opening.airtime(current, local_zone, at, until)
 }
 
@@ -138,6 +155,40 @@ pub proof fn new_hours_keep_the_past(
   if from < until {
     new_hours_keep_the_past(campaign, screen, before, after, new, local_zone, from, until - 1)
   }
+}
+
+// Nor does moving its last day, even if the old day or the new one is already over.
+pub proof fn moving_keeps_the_past(
+  before: Campaign,
+  after: Campaign,
+  screen: Screen,
+  opening: Opening,
+  local_zone: Zone,
+  now: Moment,
+  from: Int,
+  until: Int,
+) {
+  require after.is_moved_from(before, now), until <= now.seconds()
+  claim seconds_due(after, screen, opening, local_zone, from, until)
+    == seconds_due(before, screen, opening, local_zone, from, until)
+  decreases until - from
+
+  if from < until {
+    moving_keeps_the_past(before, after, screen, opening, local_zone, now, from, until - 1)
+  }
+}
+
+// From its latest move on, a campaign is due just as if it had been booked with its new last day.
+pub proof fn new_day_applies_from_the_move(
+  campaign: Campaign,
+  screen: Screen,
+  opening: Opening,
+  local_zone: Zone,
+  instant: Int,
+) {
+  require every move in campaign.moves { move.at.seconds() <= instant }
+  claim is_due(campaign, screen, opening, local_zone, instant)
+    == is_due(Campaign { ..campaign, moves: [] }, screen, opening, local_zone, instant)
 }
 
 // `from` is 0 for all that has been promised.

@@ -1,7 +1,6 @@
 import time { Date }
 import tzdata
 import ./media { File }
-import ./schedule { Schedule }
 import ./state { Move, Terms }
 
 // Days and hours count from 26 March 2027 in UTC, which is two days before London's clocks change.
