@@ -1,10 +1,7 @@
 # Notes
 
 ## Open questions
-- Should moving a last day reach into the past? The ticket says that plays and the report go by the
-  new day. But that would break rule 5 where the old or the new day is already over in a store. So
-  the move is accepted, and applies from then on. A campaign that's cut back to yesterday keeps what
-  it was promised today, and one that's extended after it ended isn't promised the time in between.
+None.
 
 ## Rules that must always hold
 1. Clips and filler add up to exactly the loop's length.
@@ -93,7 +90,7 @@ Campaigns and reports
   yesterday in UTC. Only its last day can be edited. For any other change, stop it and book another.
 - A last day can be moved either way, any number of times, even after the campaign has ended. The new
   day applies from the second in which it's saved. Earlier seconds, and late reports of plays in
-  them, go by the last day that it had then.
+  them, go by the last day that it had then. So a move never reaches into the past.
 - A move is refused for the first that applies of: the campaign was stopped (`campaign_stopped`), the
   day is before yesterday in UTC (`in_the_past`), and it's before the first day (`before_first_day`).
   That goes for the day that it already has too, which otherwise gets 200 and changes nothing.
