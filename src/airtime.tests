@@ -5,10 +5,10 @@ import ./lineup { Preceding }
 import ./media { File }
 import ./schedule { Schedule }
 import ./state { Advertiser, Campaign, Notice, Screen, Share, State, Store, Terms }
-import ./timeline { Seconds }
+import ./timeline { Gap, Seconds }
 
 // The screen confirms its file `late` minutes after the start.
-data Ad { seconds: Seconds, percent: Int, late: Int = 0, is_rival: Bool = false }
+data Ad { seconds: Seconds, percent: Int, late: Int = 0, is_rival: Bool = false, gap: Gap = 0 }
 
 // Each campaign's worst and last shortfall at the end of a pass, and the passes in which each
 // notice played.
@@ -30,6 +30,7 @@ fn booked_state(ads: [Ad], notices: [Seconds], screen: Screen) -> State {
       file: File { url: "https://media.example/{at}.mp4", sha256: hash(at) },
       seconds: ad.seconds,
       share_percent: Share(ad.percent),
+      min_gap_seconds: ad.gap,
       schedule,
     }
 
@@ -258,4 +259,52 @@ test "a long notice waits until a shortfall has been made up" {
 test "a notice that's longer than the loop never plays, and costs nobody anything" {
   seen = run([Ad { seconds: 15, percent: 50 }], [61, 40], 60)
   expect seen.shown[0].is_empty() and seen.shown[1].size >= 10 and seen.worst[0] <= 40
+}
+
+// The next five tests run from 09:00 to 17:00.
+fn working_day(ads: [Ad], notices: [Seconds]) -> Run { run(ads, notices, 480, start: 9 * 60) }
+
+test "a small share stays on the air among clips of 15 and 20 seconds" {
+  ads = [
+    Ad { seconds: 15, percent: 30 },
+    Ad { seconds: 15, percent: 15 },
+    Ad { seconds: 20, percent: 40 },
+    Ad { seconds: 20, percent: 5 },
+  ]
+
+  expect working_day(ads, []).worst.all(seconds => seconds <= 80)
+}
+
+test "clips of 15 and 20 seconds get shares that only fit in separate loops" {
+  ads = [Ad { seconds: 15, percent: 50 }, Ad { seconds: 20, percent: 40 }]
+  expect working_day(ads, []).worst.all(seconds => seconds <= 80)
+}
+
+test "a long notice leaves a rival with a gap at most a little behind, and still has turns" {
+  ads = [
+    Ad { seconds: 30, percent: 40, is_rival: true },
+    Ad { seconds: 30, percent: 25, is_rival: true, gap: 30 },
+  ]
+
+  seen = working_day(ads, [30])
+  expect seen.worst.all(seconds => seconds <= 60) and seen.shown[0].size >= 120
+}
+
+test "a short notice sits out loops so that two rivals get their shares" {
+  rival = Ad { seconds: 30, percent: 35, is_rival: true }
+  seen = working_day([rival, rival], [10])
+  expect seen.worst.all(seconds => seconds <= 120) and seen.shown[0].size >= 120
+}
+
+// Ties go by the order of the campaigns' ids, so each order is tried.
+test "from when its file comes, one of three rivals has its share, and so do the others" {
+  late = Ad { seconds: 20, percent: 20, is_rival: true, late: each(60, 90) }
+  var ads: List<Ad> = [
+    Ad { seconds: 15, percent: 25, is_rival: true },
+    Ad { seconds: 30, percent: 40, is_rival: true },
+  ]
+
+  if each(false, true) { ads.reverse() }
+  ads.insert(each(0..3), late)
+  for at, worst in working_day(ads, []).worst { expect worst <= 12 * ads[at].late + 60 }
 }
