@@ -308,3 +308,46 @@ test "from when its file comes, one of three rivals has its share, and so do the
   ads.insert(each(0..3), late)
   for at, worst in working_day(ads, []).worst { expect worst <= 12 * ads[at].late + 60 }
 }
+
+table Length | seconds: Seconds {
+  ten        | 10
+  fifteen    | 15
+  twenty     | 20
+  thirty     | 30
+}
+
+type Plays = Int where 0 <= it <= 5
+
+// A loop for two campaigns. The first has up to `plays`, and the second has the room that's left.
+data Pair { lengths: [Length; 2], plays: Plays }
+
+// Books 90% of what the two would play in `room` seconds of every other loop.
+fn Pair.ads(self, room: Int, is_rival: Bool) -> List<Ad> {
+  var ads = List<Ad>(), left = room
+  for at, length in @lengths {
+    (seconds, rival_break) = (length.seconds, if is_rival { 2 } else { 0 })
+    plays = min(max(left - rival_break, 0) / seconds, if at == 0 { @plays } else { 6 })
+    if plays == 0 { continue }
+    left -= rival_break + plays * seconds
+    ads.push(Ad { seconds, percent: 90 * plays * seconds / 120, is_rival })
+  }
+
+  ads
+}
+
+test "if two loops in turn would meet the shares, no shortfall grows, whatever else there is" (
+  pairs: [Pair; 2],
+  notice: Clip?,
+  late: Minute,
+  start: Minute,
+) {
+  notices: List<Seconds> = if notice is some(seconds) { [seconds] } else { [] }
+  room = 60 - notices.filter(seconds => seconds <= 15).sum(seconds => seconds)
+  is_rival = each(false, true)
+  var ads = pairs.flat_map(pair => pair.ads(room, is_rival))
+  ads[0].late = late
+  for at, worst in run(ads, notices, 240, start).worst {
+    outage = 60 * ads[at].late * ads[at].percent / 100
+    expect worst <= outage + 2 * a_little(ads, notices)
+  }
+}
