@@ -103,7 +103,7 @@ pub fn with_play(stage: Stage, cues: [Cue], item: Size, packing: Packing) -> Lis
   none
 }
 
-fn busy_seconds(cues: [Cue]) -> Int { cues.sum(cue => cue.end - cue.start) }
+pub fn busy_seconds(cues: [Cue]) -> Int { cues.sum(cue => cue.end - cue.start) }
 
 // Shares the spare time out between the plays, so that the filler isn't all at the end.
 pub fn spread_out(stage: Stage, take cues: List<Cue>) -> List<Cue> {
