@@ -24,16 +24,19 @@ None.
 10. Changing a store's hours never changes what was promised or delivered before the change.
 11. Only a marketer or an admin moves a campaign's last day, and none of its other terms change.
 12. No new loop has a campaign playing past its current last day.
+13. Where the shares fit, no campaign's shortfall grows hour after hour, within the limits in
+    README.md. That comes before make-up and long notices.
 
 ## Other rules
 Loops
 - A loop is filled in this order: notices up to a quarter of it, campaigns' shares, make-up plays,
   the remaining notices, and filler. A notice plays once in a loop, and they take turns at random
-  when they don't all fit.
+  when they don't all fit. While campaigns are catching up, README.md's rule takes this one's place.
 - In one loop of every four, chosen at random, notices have their quarter whatever it costs. In the
   other three they give way to the campaign that goes first, if its clip is too long to fit beside
   them. If the shares add up to 75% or less, they also give way there to any campaign that would be
-  left short by the longest clip or more. Above 75%, they can cause a shortfall.
+  left short by the longest clip or more, and to campaigns that are catching up. Above 75%, they can
+  cause a shortfall.
 - A notice that's longer than a quarter of the loop may take time from campaigns that are up to
   date, and takes turns with shorter notices, even above 75%. On a fully booked screen it only
   gets time that would be filler.
@@ -44,14 +47,18 @@ Loops
   What's still missing when the campaign ends stays in the report, and is made up if days are added.
 - Make-up that doesn't fit may take time from other campaigns, which catch up in later loops. If
   they can't lend enough, one that's short by part of a clip has that play early, in place of filler.
-- When not everything fits, the campaign that has had least of this hour's promise goes first. But
-  if the shares add up to 100% or less, those that are at most a little behind first get the whole
-  plays that they're owed, starting with the one that's short by most.
+  While campaigns are catching up, any of them may have such a play early.
+- When not everything fits and nobody is catching up, the campaign that has had least of this hour's
+  promise goes first. But if the shares add up to 100% or less, those that are at most a little
+  behind first get the whole plays that they're owed, starting with the one that's short by most.
 - Shares are added up over the campaigns that the screen can play: those with a confirmed file and
   a clip and gap that fit its loop. One whose hours cover part of the loop counts for that part.
 - Shares may add up to more than 100%. Each campaign then gets about the same part of its promise,
   and the report shows the rest as a shortfall. But a share of only a play or so an hour can be met
   in full, at the others' cost.
+- The shares fit if some mix of loops would meet them all, with no campaign over twice its usual
+  plays. Short notices are in one loop in four of that mix, or in all of them above 75%. With rivals,
+  the mix has to leave some time to spare.
 - Where shares of 100% or less can't fit, because of rivals or clips' lengths, one campaign may bear
   the loss. Two rivals with clips of 30 seconds at 50% on a loop of 60 get 100% and 50% of their
   promises, and not 75% each.

@@ -309,6 +309,17 @@ test "from when its file comes, one of three rivals has its share, and so do the
   for at, worst in working_day(ads, []).worst { expect worst <= 12 * ads[at].late + 60 }
 }
 
+test "a rival that's pushed just past a little behind isn't taken for one that had an outage" {
+  rival = Ad { seconds: 15, percent: 33, is_rival: true }
+  seen = run([Ad { ..rival, late: 40 }, rival], [], 180, start: 46)
+  expect seen.worst[1] <= a_little([rival], []) + 7 and seen.short.all(seconds => seconds <= 30)
+}
+
+test "where the shares can't fit, one campaign may bear the whole loss" {
+  rival = Ad { seconds: 30, percent: 50, is_rival: true }
+  expect run([rival, rival], [], 240).short == [30, 3_570]
+}
+
 table Length | seconds: Seconds {
   ten        | 10
   fifteen    | 15

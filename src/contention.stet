@@ -215,14 +215,14 @@ fn with_long_notice(
   borrow(stage, candidates, reserved, usual, Set.of([notice]), lenders, longest)
 }
 
-fn choose_plays(stage: Stage, candidates: [Candidate], notices_give_way: Bool) -> Filled {
-  claim is_sound(stage, result.cues)
+fn choose_plays(stage: Stage, candidates: [Candidate], notices_give_way: Bool) -> List<Cue> {
+  claim is_sound(stage, result)
 
   kept = if notices_give_way { first_clip_seconds(stage, candidates) } else { 0 }
   var reserved = reserve_notices(candidates, stage.length, kept)
   nobody = List.filled(candidates.size, 0)
   var usual = best_fill(stage, candidates, Precedence { first: nobody, reserved })
-  if usual.has_all or booked(candidates) > stage.length * whole_share { return usual }
+  if usual.has_all or booked(candidates) > stage.length * whole_share { return usual.cues }
 
   // A campaign that's short by less than a clip may just be waiting its turn, so notices can stay.
   owed = candidates.map(each => each.whole_plays(stage.length))
@@ -234,8 +234,10 @@ fn choose_plays(stage: Stage, candidates: [Candidate], notices_give_way: Bool) -
   }
 
   usual = with_shares_kept(stage, candidates, reserved, usual)
-  if usual.campaign_seconds(candidates) == stage.length { return usual }
-  with_make_up(stage, candidates, reserved, usual)
+  if usual.campaign_seconds(candidates) == stage.length { return usual.cues }
+  if catch_up(stage, candidates, reserved, usual, notices_give_way) is some(cues) { return cues }
+  chosen = with_make_up(stage, candidates, reserved, usual)
     else with_long_notice(stage, candidates, reserved, usual, notices_give_way)
     else usual
+  chosen.cues
 }

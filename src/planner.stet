@@ -1,8 +1,10 @@
 // Composes one loop for one screen. It decides which play is added next, until nothing more is
 // wanted or fits.
-part contention
+part catch_up, contention
 
 import ./arrangement { Packing }
+import ./capacity
+import ./knapsack { Offer }
 import ./timeline {
   Brand, Cue, has_each_campaign_once, is_sound, Item, keeps_rivals_apart, keeps_spacing,
   keeps_times, Seconds, Slot, Stage,
@@ -19,10 +21,11 @@ fn Progress.part_with(self, more: Int) -> F64 { F64(@delivered + more) / F64(max
 pub data Demand { share: Int, airtime: Size, total: Progress, this_hour: Progress }
   where 0 < share <= whole_share
 
+// What the new loop adds to the campaign's promise.
+fn Demand.new_seconds(self) -> Int { @share * @airtime / whole_share }
+
 // How short the campaign is before the new loop.
-fn Demand.shortfall(self) -> Int {
-  @total.promised - @total.delivered - @share * @airtime / whole_share
-}
+fn Demand.shortfall(self) -> Int { @total.promised - @total.delivered - @new_seconds() }
 
 fn Demand.usual_plays(self, seconds: Seconds, length: Seconds) -> Int {
   (@share * length).ceil_div(whole_share * seconds)
@@ -250,5 +253,5 @@ pub fn compose(
   })
 
   stage = Stage(playable.map(each => each.item), length, follows)
-  stage.slots(arrangement.spread_out(stage, choose_plays(stage, playable, notices_give_way).cues))
+  stage.slots(arrangement.spread_out(stage, choose_plays(stage, playable, notices_give_way)))
 }

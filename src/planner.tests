@@ -256,17 +256,32 @@ test "with room to spare, each campaign gets its share and its make-up, and no m
   owed: Few,
 ) {
   (plays, wanted) = (plays_of(owed, length), owed.map(each => each.all_plays(length)))
+  in_turn = plays_in_turn(length, List.filled_by(owed.size, at => owed[at].candidate(at, length)))
   for at, each in owed {
-    // While another goes without, one that's short by part of a clip may have that play early.
+    // If taking turns would leave a play out, one that's short by part of a clip may have it early.
     may_be_early = plays[at] == wanted[at] + 1
       and wanted[at] * each.seconds < each.seconds_owed(length)
       and plays[at] <= 2 * each.usual_plays(length)
-      and List.filled_by(owed.size, other => plays[other] < wanted[other]).has(true)
+      and List
+        .filled_by(owed.size, other => min(plays[other], in_turn[other]) < wanted[other])
+        .has(true)
     expect plays[at] <= wanted[at] or may_be_early
   }
 
   needed = owed.sum(each => each.all_plays(length) * (each.seconds + max(each.min_gap else 0, 2)))
   if needed <= length { expect plays == wanted }
+}
+
+test "a loop that's chosen as a whole fits make-up that taking turns leaves out" {
+  owed = [
+    Owed { advertiser: 0, seconds: 4, percent: 37, min_gap: 4, behind: 2 },
+    Owed { advertiser: 0, seconds: 4, percent: 12, min_gap: 11, behind: 89 },
+    Owed { advertiser: 0, seconds: 10, percent: 1, min_gap: none, behind: 17 },
+  ]
+
+  // The first has a play early, for the last second that it's owed.
+  expect owed.map(each => each.all_plays(344)) == [32, 22, 2]
+  expect plays_of(owed, 344) == [33, 22, 2]
 }
 
 test "alone, a campaign gets all that it's owed and that its gap has room for" (
