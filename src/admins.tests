@@ -1,5 +1,6 @@
 // Replacing an admin, by restarting the server with a new name and removing the old one.
 import json
+import tasks
 import server/members
 import server/saved_state
 import server/scenarios { anonymous, Reply, start, TestClient }
@@ -89,5 +90,66 @@ test "a new admin removes all of those that an older release added" with scenari
       expect log_in("third").delete("/people/{id_of(name)}").status() == 204
       expect try_log_in(name).status() == 401
     }
+  })
+}
+
+type Who = Int where 0 <= it <= 3
+type Step = start_as(Who) | remove(by: Who, whom: Who)
+type Steps = List<Step> where it.size <= 8
+
+const admin_names: List<Text> = ["admin", "second", "third", "fourth"]
+
+data Admin { who: Who, id: Text, client: TestClient, is_removed: Bool = false }
+
+fn signed_in(who: Who) -> Admin {
+  Admin { who, id: id_of(admin_names[who]), client: log_in(admin_names[who]) }
+}
+
+test "exactly the later admins see and remove an admin, who can then do nothing" (steps: Steps)
+    with scenarios {
+  with_server(() => {
+    var admins: List<Admin> = [signed_in(0)]  // in the order that they were added
+    for step in steps {
+      match step {
+        :start_as(who) => {
+          start_as(admin_names[who])
+          if not admins.any(admin => admin.who == who) { admins.push(signed_in(who)) }
+        }
+        :remove(by, whom) => {
+          (caller, target) = (by % admins.size, whom % admins.size)
+          is_there = target < caller and not admins[target].is_removed
+          expected = if admins[caller].is_removed { 401 } else if is_there { 204 } else { 404 }
+          expect admins[caller].client.delete("/people/{admins[target].id}").status() == expected
+          if expected == 204 { admins[target].is_removed = true }
+        }
+      }
+    }
+
+    for at, admin in admins {
+      if admin.is_removed {
+        expect admin.client.get("/stores").status() == 401
+        expect try_log_in(admin_names[admin.who]).status() == 401
+      } else {
+        earlier = admins[..at].filter(other => not other.is_removed)
+        expect listed(admin.client) == earlier.map(other => "{admin_names[other.who]}*").sorted()
+      }
+    }
+  })
+}
+
+test "an admin who is being removed can remove another only before that takes effect"
+    with scenarios {
+  with_server(() => {
+    for name in admin_names[1..3] { start_as(name) }
+    admins = [signed_in(0), signed_in(1), signed_in(2)]
+
+    // Each of the later two removes the one before, while the first tries to remove the last.
+    statuses = simulate(only: [], () => tasks.map_index(3, at => {
+      admins[at].client.delete("/people/{admins[(at + 2) % 3].id}").status()
+    }))
+
+    expect statuses[0] != 204 and statuses[2] == 204
+    left: List<Text> = if statuses[1] == 204 { [] } else { ["admin*"] }
+    expect listed(admins[2].client) == left and admins[1].client.get("/stores").status() == 401
   })
 }
