@@ -26,6 +26,7 @@ None.
 12. No new loop has a campaign playing past its current last day.
 13. Where the shares fit, no campaign's shortfall grows hour after hour, within the limits in
     README.md. That comes before make-up and long notices.
+14. A removed admin can do nothing, and nobody but a later admin removes one.
 
 ## Other rules
 Loops
@@ -119,6 +120,11 @@ Campaigns and reports
   there, and the store will be open for none of them.
 - Stores, their earlier hours, advertisers, campaigns and retired screens are kept for good. A store's
   time zone, a screen's loop length and whether it's always on can't be changed.
+
+Admins
+- An admin is listed only to those who can remove them. Those from before admins could be removed
+  count as added together, so they don't see each other.
+- An admin's `rights` are listed as empty, and setting them gets 404. Nobody else has `is_admin`.
 
 Files
 - Files are on a web server of the chain's. This service keeps each one's address and SHA-256, and

@@ -8,3 +8,5 @@ limits src/main.stet
   may edit ($DATA or data) including $MORE_DATA
   // This would let a change off the proofs of the rules in src/state.stet.
   nobody may use saved_state.Tx.skip_proof
+  // This would let a change remove an admin who isn't outranked by the caller.
+  nobody may use members.allowed_by_app

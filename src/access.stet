@@ -32,6 +32,12 @@ pub fn require_change_by_admin(tx: Tx) {
   if tx.role < admin_role { fail error.forbidden() }
 }
 
+// A person whose role isn't below `role` isn't found.
+pub fn require_person_below(state: State, tx: Tx, id: Str, role: Int) {
+  member = error.found(tx.members.get(id))
+  if member.role >= role or not state.people.has(id) { fail error.not_found() }
+}
+
 pub fn require_change_by_marketer(state: State, tx: Tx) {
   if not state.may_market(tx.user_id, tx.role) { fail error.forbidden(code: "not_a_marketer") }
 }

@@ -1,4 +1,4 @@
-// Logging in and out. Nobody signs up: the first admin comes from the server's settings.
+// Logging in and out. Nobody signs up: each admin comes from the server's settings.
 import json { Json }
 import server/account { Password }
 import server/http { Anyone, NoLimit, Request, Response, SignedIn }

@@ -52,7 +52,7 @@ pub fn main() {
   // Check the settings first, since opening the data may upgrade it, and that can't be undone.
   http_config.validate(host)
   with saved_state.Store = database.open() {
-    members.add_admin_from_env("ADMIN_NAME", "ADMIN_PASSWORD", database, admin_role)
+    people.add_admin_from_env()
     cores.each(config.core_count(port), _ => {
       http.serve(
         host,

@@ -1,12 +1,14 @@
-// An admin gives accounts to marketers and store managers, and says what each may do.
+// An admin gives accounts to marketers and store managers, and says what each may do. They can
+// also remove the admins who were added before them.
 import error
 import json { Json }
 import server/http { Created, Reply, Request, Response, Staff }
-import server/members
+import server/members { Member }
+import server/saved_state { Draft }
 import server/verbs { Verbs }
 import ./access
 import ./paging { Listing, Wanted }
-import ./state { database, Rights, State }
+import ./state { admin_role, database, Rights, State }
 
 pub fn add_routes(edit router: http.Router<Text>) {
   router.with(members.slow, group => { group.write("POST /people", create) })
@@ -15,15 +17,38 @@ pub fn add_routes(edit router: http.Router<Text>) {
   router.write("DELETE /people/:id", remove)
 }
 
+// Adds the admin that the settings name, unless that name has been used before.
+pub fn add_admin_from_env() {
+  highest = database.members().list().items.map(member => member.role).max() else 0
+  role = max(highest + 1, admin_role)
+  members.add_admin_from_env_with(
+    "ADMIN_NAME",
+    "ADMIN_PASSWORD",
+    database,
+    role,
+    (Draft { state, tx }, _) => {
+      access.require_change_by_admin(tx)
+
+      // The earlier admins can now be removed, so they join the people who are listed.
+      for member in tx.members.list().items {
+        if admin_role <= member.role < role {
+          state.people.put(member.id, Rights { is_marketer: false, manages: [] })
+        }
+      }
+    },
+  )
+}
+
 data NewRights is Json { is_marketer: Bool = false, manages: List<Text> = [] }
 data NewPerson is Json { name: Text, password: Text, rights: NewRights }
-data PersonView is Json { id: Text, name: Text, rights: NewRights }
+data PersonView is Json { id: Text, name: Text, rights: NewRights, is_admin: Bool? }
 
-fn view(id: Str, name: Str, rights: Rights) -> PersonView {
+fn view(member: Member, rights: Rights) -> PersonView {
   PersonView {
-    id,
-    name,
+    id: member.id,
+    name: member.name,
     rights: NewRights { is_marketer: rights.is_marketer, manages: rights.manages },
+    is_admin: if member.role >= admin_role { true } else { none },
   }
 }
 
@@ -39,15 +64,16 @@ fn create(admin: Staff<Text>, request: Request, new: NewPerson) -> Response {
     rights = checked(state, new.rights)
     member = members.add_account(edit tx, new.name, password, database)
     state.people.insert(member.id, rights)
-    Created(view(member.id, member.name, rights)).respond()
+    Created(view(member.to_member(), rights)).respond()
   })
 }
 
-fn list(_: Staff<Text>, request: Request, wanted: Wanted) -> Listing<PersonView> {
+fn list(admin: Staff<Text>, request: Request, wanted: Wanted) -> Listing<PersonView> {
   accounts = database.members()
   database.read(request, state => {
     paging.listing(state.people.all().page(wanted.from, wanted.limit, (id, rights) => {
-      view(id, (try accounts.get(id)).name, rights)
+      member = try accounts.get(id)
+      if member.role < admin.role { view(member, rights) } else { none }
     }))
   })
 }
@@ -55,7 +81,7 @@ fn list(_: Staff<Text>, request: Request, wanted: Wanted) -> Listing<PersonView>
 fn set_rights(admin: Staff<Text>, request: Request, id: Str, new: NewRights) -> Response {
   database.write(request, admin, (state, tx) => {
     access.require_change_by_admin(tx)
-    if not state.people.has(id) { fail error.not_found() }
+    access.require_person_below(state, tx, id, admin_role)
     state.people.put(id, checked(state, new))
     tx.withhold_stored_responses(id)
     http.empty(204)
@@ -65,7 +91,7 @@ fn set_rights(admin: Staff<Text>, request: Request, id: Str, new: NewRights) -> 
 fn remove(admin: Staff<Text>, request: Request, id: Str) -> Response {
   database.write(request, admin, (state, tx) => {
     access.require_change_by_admin(tx)
-    if not state.people.has(id) { fail error.not_found() }
+    access.require_person_below(state, tx, id, tx.role)
     members.remove_account(edit tx, id, members.as_staff(admin), database)
     state.people.remove(id)
     http.empty(204)

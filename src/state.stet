@@ -12,6 +12,7 @@ import ./opening { HoursChange, Opening }
 import ./schedule { Schedule }
 import ./timeline { Gap, Seconds }
 
+// The lowest role that an admin has. Each one's is higher than those of the admins before them.
 pub const admin_role = 1
 
 // A screen's clock may be this far ahead. Without a limit, one wrong date would move its reports
@@ -24,7 +25,7 @@ pub type ZoneName = Text where tzdata.load(it) is not none, "must be a name such
 // One of the chain's shops.
 pub data Store { name: Name, time_zone: ZoneName }
 
-// What a person who isn't an admin may do. `manages` has the ids of stores.
+// What a person may do. `manages` has the ids of stores. An admin's rights come from their role.
 pub data Rights { is_marketer: Bool, manages: List<Text> }
 
 // `caller_id` is who the screen's current key signs in as. One that's `always_on` ignores its
