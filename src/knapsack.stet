@@ -49,6 +49,8 @@ fn Search.extend(
     @tries += 1
     if arrangement.with_play(stage, cues, offer.item, :tight) is some(more) {
       gain = offer.worth_per_second * F64(seconds)
+
+      // allow(deep-input): each level adds a play, and a loop holds at most 3,600.
       @extend(stage, more, worth + gain, offers[at + 1..], copy passed_over)
       if @tries >= max_tries { return }
     }
