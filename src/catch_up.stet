@@ -4,8 +4,9 @@
 // lags.
 part of planner
 
-// Finding out whether the shares fit would slow a poll if they took more plays than this.
-const max_usual_plays = 48
+// Finding out whether the shares fit would slow a poll if they and the short notices took more
+// plays than this in a loop.
+const max_plays = 48
 
 // Adds each of these notices that fits.
 fn with_notices(stage: Stage, notices: [Int]) -> List<Cue> {
@@ -24,11 +25,11 @@ fn with_notices(stage: Stage, notices: [Int]) -> List<Cue> {
 // Whether some mix of loops would meet every share, beside the short notices' turns.
 fn shares_fit(candidates: [Candidate], length: Seconds) -> Bool {
   campaigns = candidates.filter(each => each.demand is not none)
+  notices = reserve_notices(candidates, length, 0).keys().map(at => candidates[at])
   usual_plays = campaigns.sum(each => each.demand?.usual_plays(each.item.seconds, length) else 0)
-  if usual_plays > max_usual_plays { return false }
+  if usual_plays + notices.size > max_plays { return false }
 
   // This is about loops in general, so it ignores what has just played, and when hours end.
-  notices = reserve_notices(candidates, length, 0).keys().map(at => candidates[at])
   items = (campaigns + notices).map(each => Item { ..each.item, wait: 0, lasts: length })
   stage = Stage(items, length, [])
 
