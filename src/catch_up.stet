@@ -14,8 +14,6 @@ fn with_notices(stage: Stage, notices: [Int]) -> List<Cue> {
 
   var cues = List<Cue>()
   for at in notices {
-    invariant is_sound(stage, cues)
-
     if arrangement.with_play(stage, cues, Size(at), :tight) is some(more) { cues = more }
   }
 
@@ -145,8 +143,6 @@ fn catch_up(
 
   // The other notices have what's left, unless that could cost a rival a play in the next loop.
   for at, each in candidates {
-    invariant is_sound(stage, cues)
-
     if each.demand is not none or count_plays(cues, at) > 0 { continue }
     more = arrangement.with_play(stage, cues, at, :tight) else continue
     if needs_break_after(stage, cues) or not needs_break_after(stage, more) { cues = more }

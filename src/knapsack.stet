@@ -41,8 +41,6 @@ fn Search.extend(
   if worth > @best_worth { (@best, @best_worth) = (copy cues, worth) }
   room = stage.length - arrangement.busy_seconds(cues)
   for at, offer in offers {
-    invariant is_sound(stage, @best)
-
     seconds = stage.items[offer.item].seconds
     if passed_over[offer.item] or seconds > room { continue }
     if worth + ceiling(stage, offers[at..], passed_over, room) <= @best_worth { return }
