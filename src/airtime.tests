@@ -122,6 +122,21 @@ test "on any full screen, one's outage leaves the others at most a little behind
   }
 }
 
+test "on a full screen, an outage isn't passed on to another a play at a time" {
+  ads = [
+    Ad { seconds: 30, percent: 15, late: 14 },
+    Ad { seconds: 15, percent: 19 },
+    Ad { seconds: 30, percent: 66 },
+  ]
+
+  expect run(ads, [], 120, start: 9).worst[1..].all(seconds => seconds <= 60)
+}
+
+test "clips of 15 and 20 seconds share a full screen, in a loop each" {
+  ads = [Ad { seconds: 15, percent: 50 }, Ad { seconds: 20, percent: 50 }]
+  expect run(ads, [], 240).worst.all(seconds => seconds <= 40)
+}
+
 fn a_little(ads: [Ad], notices: [Seconds]) -> Int {
   2 * ((ads.map(ad => ad.seconds) + notices).max() else 0)
 }

@@ -111,7 +111,7 @@ fn needs_break_after(stage: Stage, cues: [Cue]) -> Bool {
     and stage.items.any(item => timeline.clash(item.brand, stage.items[last.item].brand))
 }
 
-// Returns none if nobody lags by half the longest clip, or the shares don't fit.
+// Returns none if the campaigns are to take turns, as when nobody lags or the shares don't fit.
 fn catch_up(
   stage: Stage,
   candidates: [Candidate],
@@ -133,6 +133,10 @@ fn catch_up(
     clip: longest_clip(candidates),
     a_little: 2 * longest_play(candidates, stage.length),
   }
+
+  // On a full screen, what the others gave up to one that's far behind could never be paid back.
+  is_any_far_behind = candidates.any(each => each.demand is some(it) and it.shortfall() > scale.a_little)
+  if is_any_far_behind and is_fully_booked(candidates, stage.length) { return none }
 
   is_needed = candidates.any(each => each.demand is some(it) and scale.lag(it) >= scale.clip / 2)
   if not is_needed or not shares_fit(candidates, stage.length) { return none }
