@@ -135,7 +135,8 @@ fn catch_up(
   }
 
   // On a full screen, what the others gave up to one that's far behind could never be paid back.
-  is_any_far_behind = candidates.any(each => each.demand is some(it) and it.shortfall() > scale.a_little)
+  is_any_far_behind =
+    candidates.any(each => each.demand is some(it) and it.shortfall() > scale.a_little)
   if is_any_far_behind and is_fully_booked(candidates, stage.length) { return none }
 
   is_needed = candidates.any(each => each.demand is some(it) and scale.lag(it) >= scale.clip / 2)
