@@ -276,7 +276,7 @@ test "a notice that's longer than the loop never plays, and costs nobody anythin
   expect seen.shown[0].is_empty() and seen.shown[1].size >= 10 and seen.worst[0] <= 40
 }
 
-// The next five tests run from 09:00 to 17:00.
+// From 09:00 to 17:00.
 fn working_day(ads: [Ad], notices: [Seconds]) -> Run { run(ads, notices, 480, start: 9 * 60) }
 
 test "a small share stays on the air among clips of 15 and 20 seconds" {
@@ -376,4 +376,46 @@ test "if two loops in turn would meet the shares, no shortfall grows, whatever e
     outage = 60 * ads[at].late * ads[at].percent / 100
     expect worst <= outage + 2 * a_little(ads, notices)
   }
+}
+
+// Follows a working day in which only the first campaign's file is late. Ties go by the order of
+// the campaigns' ids, so they're also tried the other way round.
+fn day_with_late_file(ads: [Ad]) -> Run {
+  if each(true, false) { return working_day(ads, []) }
+  seen = working_day(ads.reversed(), [])
+  Run { ..seen, worst: seen.worst.reversed(), short: seen.short.reversed() }
+}
+
+test "a large share is made up in full, and leaves the other at most a little behind" {
+  cases: List<List<Ad>> = [
+    [Ad { seconds: 30, percent: 57, late: 20 }, Ad { seconds: 20, percent: 23 }],
+    [Ad { seconds: 30, percent: 62, late: 20 }, Ad { seconds: 10, percent: 13 }],
+    [Ad { seconds: 30, percent: 45, late: 10 }, Ad { seconds: 20, percent: 42 }],
+    [
+      Ad { seconds: 30, percent: 61, late: 10, is_rival: true },
+      Ad { seconds: 15, percent: 13, is_rival: true },
+    ],
+  ]
+
+  seen = day_with_late_file(cases[each(0..4)])
+  expect seen.worst[1] <= 60 and seen.short[0] <= 60
+}
+
+test "the last of a make-up waits until a rival can afford it" {
+  seen = day_with_late_file([
+    Ad { seconds: 15, percent: 33, late: 20, is_rival: true },
+    Ad { seconds: 30, percent: 53, is_rival: true },
+  ])
+
+  expect seen.worst[1] <= 60 and seen.worst[0] <= 456
+}
+
+test "on a screen that's 97% booked, make-up leaves the others at most a little behind" {
+  seen = day_with_late_file([
+    Ad { seconds: 30, percent: 45, late: 10 },
+    Ad { seconds: 30, percent: 18 },
+    Ad { seconds: 20, percent: 34 },
+  ])
+
+  expect seen.worst[1] <= 60 and seen.worst[2] <= 60 and seen.worst[0] <= 390
 }
