@@ -419,3 +419,27 @@ test "on a screen that's 97% booked, make-up leaves the others at most a little 
 
   expect seen.worst[1] <= 60 and seen.worst[2] <= 60 and seen.worst[0] <= 390
 }
+
+type Quarter = Int where 5 <= it <= 25
+type Spare = Int where 15 <= it <= 30
+
+// The late one has all that's booked and isn't the others'. Rivals have 15% more for their breaks.
+test "however large the late one's share, its make-up leaves the others at most a little behind" (
+  first: (Length, Quarter),
+  second: (Length, Quarter)?,
+  spare: Spare,
+  late: Fifth,
+  start: Minute,
+) {
+  is_rival = each(false, true)
+  var others: List<Ad> = [Ad { seconds: first.0.seconds, percent: first.1, is_rival }]
+  if not is_rival and second is some((length, percent)) {
+    others.push(Ad { seconds: length.seconds, percent })
+  }
+
+  percent = (if is_rival { 85 } else { 100 }) - spare - others.sum(ad => ad.percent)
+  ads = [Ad { seconds: each(Length.all).seconds, percent, late, is_rival }] + others
+  seen = run(ads, [], 150, start)
+  expect seen.worst[1..].all(seconds => seconds <= a_little(ads, []))
+  expect seen.worst[0] <= 60 * late * percent / 100 + a_little(ads, [])
+}
