@@ -20,12 +20,16 @@ fn with_notices(stage: Stage, notices: [Int]) -> List<Cue> {
   cues
 }
 
+fn has_too_many_plays(candidates: [Candidate], length: Seconds) -> Bool {
+  usual_plays = candidates.sum(each => each.demand?.usual_plays(each.item.seconds, length) else 0)
+  usual_plays + reserve_notices(candidates, length, 0).size > max_plays
+}
+
 // Whether some mix of loops would meet every share, beside the short notices' turns.
 fn shares_fit(candidates: [Candidate], length: Seconds) -> Bool {
+  if has_too_many_plays(candidates, length) { return false }
   campaigns = candidates.filter(each => each.demand is not none)
   notices = reserve_notices(candidates, length, 0).keys().map(at => candidates[at])
-  usual_plays = campaigns.sum(each => each.demand?.usual_plays(each.item.seconds, length) else 0)
-  if usual_plays + notices.size > max_plays { return false }
 
   // This is about loops in general, so it ignores what has just played, and when hours end.
   items = (campaigns + notices).map(each => Item { ..each.item, wait: 0, lasts: length })
@@ -62,6 +66,10 @@ fn shares_fit(candidates: [Candidate], length: Seconds) -> Bool {
 
 // What shortfalls are measured against: the longest clip, and "a little behind".
 data Scale { clip: Int, a_little: Int }
+
+fn Scale.new(candidates: [Candidate], length: Seconds) -> Scale {
+  Scale { clip: longest_clip(candidates), a_little: 2 * longest_play(candidates, length) }
+}
 
 // One that has only just passed "a little behind" has probably been waiting its turn.
 fn Scale.is_outage(self, shortfall: Int) -> Bool { shortfall > @a_little + @clip / 2 }
@@ -111,6 +119,33 @@ fn needs_break_after(stage: Stage, cues: [Cue]) -> Bool {
     and stage.items.any(item => timeline.clash(item.brand, stage.items[last.item].brand))
 }
 
+// What a loop that's chosen as a whole starts with: the short notices, unless they may sit it out.
+fn opening_notices(
+  stage: Stage,
+  candidates: [Candidate],
+  reserved: Set<Int>,
+  notices_give_way: Bool,
+) -> List<Cue> {
+  claim is_sound(stage, result)
+
+  sit_out = notices_give_way and is_lightly_booked(candidates, stage.length)
+  with_notices(stage, if sit_out { [] } else { reserved.keys() })
+}
+
+// The other notices have what's left, unless that could cost a rival a play in the next loop.
+fn with_other_notices(stage: Stage, candidates: [Candidate], take cues: List<Cue>) -> List<Cue> {
+  proved require is_sound(stage, cues)
+  claim is_sound(stage, result)
+
+  for at, each in candidates {
+    if each.demand is not none or count_plays(cues, at) > 0 { continue }
+    more = arrangement.with_play(stage, cues, at, :tight) else continue
+    if needs_break_after(stage, cues) or not needs_break_after(stage, more) { cues = more }
+  }
+
+  cues
+}
+
 // Returns none if the campaigns are to take turns, as when nobody lags or the shares don't fit.
 fn catch_up(
   stage: Stage,
@@ -129,10 +164,7 @@ fn catch_up(
     }
   }
 
-  scale = Scale {
-    clip: longest_clip(candidates),
-    a_little: 2 * longest_play(candidates, stage.length),
-  }
+  scale = Scale(candidates, stage.length)
 
   // On a full screen, what the others gave up to one that's far behind could never be paid back.
   is_any_far_behind =
@@ -142,16 +174,9 @@ fn catch_up(
   is_needed = candidates.any(each => each.demand is some(it) and scale.lag(it) >= scale.clip / 2)
   if not is_needed or not shares_fit(candidates, stage.length) { return none }
 
-  sit_out = notices_give_way and is_lightly_booked(candidates, stage.length)
-  start = with_notices(stage, if sit_out { [] } else { reserved.keys() })
-  var cues = knapsack.best_loop(stage, start, scale.offers(candidates, stage.length))
-
-  // The other notices have what's left, unless that could cost a rival a play in the next loop.
-  for at, each in candidates {
-    if each.demand is not none or count_plays(cues, at) > 0 { continue }
-    more = arrangement.with_play(stage, cues, at, :tight) else continue
-    if needs_break_after(stage, cues) or not needs_break_after(stage, more) { cues = more }
-  }
+  start = opening_notices(stage, candidates, reserved, notices_give_way)
+  best = knapsack.best_loop(stage, start, scale.offers(candidates, stage.length))
+  cues = with_other_notices(stage, candidates, best)
 
   // The search can miss a play that the usual order fits.
   for at, each in candidates {

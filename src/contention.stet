@@ -215,6 +215,26 @@ fn with_long_notice(
   borrow(stage, candidates, reserved, usual, Set.of([notice]), lenders, longest)
 }
 
+// Finds more time for those that are behind, or else for a long notice, if the loop has any to
+// spare.
+fn with_shortfalls_served(
+  stage: Stage,
+  candidates: [Candidate],
+  reserved: Set<Int>,
+  take usual: Filled,
+  notices_give_way: Bool,
+) -> List<Cue> {
+  proved require is_sound(stage, usual.cues)
+  claim is_sound(stage, result)
+
+  if usual.campaign_seconds(candidates) == stage.length { return usual.cues }
+  if catch_up(stage, candidates, reserved, usual, notices_give_way) is some(cues) { return cues }
+  chosen = with_make_up(stage, candidates, reserved, usual)
+    else with_long_notice(stage, candidates, reserved, usual, notices_give_way)
+    else usual
+  chosen.cues
+}
+
 fn choose_plays(stage: Stage, candidates: [Candidate], notices_give_way: Bool) -> List<Cue> {
   claim is_sound(stage, result)
 
@@ -234,10 +254,5 @@ fn choose_plays(stage: Stage, candidates: [Candidate], notices_give_way: Bool) -
   }
 
   usual = with_shares_kept(stage, candidates, reserved, usual)
-  if usual.campaign_seconds(candidates) == stage.length { return usual.cues }
-  if catch_up(stage, candidates, reserved, usual, notices_give_way) is some(cues) { return cues }
-  chosen = with_make_up(stage, candidates, reserved, usual)
-    else with_long_notice(stage, candidates, reserved, usual, notices_give_way)
-    else usual
-  chosen.cues
+  with_shortfalls_served(stage, candidates, reserved, usual, notices_give_way)
 }
