@@ -73,6 +73,24 @@ pub fn Stage.has_rivals(self) -> Bool { @clashes.any(row => row.has(true)) }
 // One play of `Stage.items[item]`, in seconds from the start of the loop.
 pub data Cue { item: Size, start: Int, end: Int }
 
+// Sets the stage for the loop that follows these plays, as if nobody's hours began or ended.
+pub fn Stage.move_on(edit self, cues: [Cue]) {
+  var items = @items.map(item => Item { ..item, wait: 0, lasts: @length })
+  for cue in cues {
+    items[cue.item].wait = Gap(max(cue.end + items[cue.item].min_gap - @length, 0))
+  }
+
+  var follows = List<Brand>()
+  if cues.last() is some(last)
+      and @length - last.end < rival_break
+      and items[last.item].brand is some(brand) {
+    follows.push(brand)
+  }
+
+  may_open = items.map(item => can_follow(follows, item.brand))
+  self = Stage { items, length: @length, follows, clashes: @clashes, may_open }
+}
+
 // Whole clips, in order and inside the loop, with their gaps and a break where rivals would meet.
 pub spec fn is_sound(stage: Stage, cues: [Cue]) -> Bool {
   is_in_sequence(stage, cues)

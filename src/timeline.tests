@@ -46,3 +46,16 @@ test "a clip is over by the time that its hours end" {
   expect shown(closing, [0, 0]) == "coke10 coke10 40"
   expect shown(closing, [0, 0, 0]) == "doesn't fit"
 }
+
+test "the next loop's stage keeps the gaps and the break that this loop's plays leave owing" {
+  coke = Item { ..ad("coke", "cola", 10), min_gap: 20 }
+  var stage = Stage([coke, Item { ..ad("pepsi", "cola", 15), wait: 45 }], 60, [])
+  stage.move_on(stage.fit([1]) else panic("it fits"))
+  expect shown(stage, [0]) == "2 coke10 48" and shown(stage, [1]) == "pepsi15 45"
+
+  stage.move_on(stage.fit([1, 1, 0], pause: 3) else panic("they fit"))
+  expect shown(stage, [0]) == "6 coke10 44"
+
+  stage.move_on(stage.fit([1]) else panic("it fits"))
+  expect shown(stage, [0]) == "coke10 50"
+}
