@@ -4,8 +4,8 @@
 // lags.
 part of planner
 
-// Finding out whether the shares fit would slow a poll if they and the short notices took more
-// plays than this in a loop.
+// Finding out whether the shares fit, or looking ahead, would slow a poll if they and the short
+// notices took more plays than this in a loop.
 const max_plays = 48
 
 // Adds each of these notices that fits.

@@ -254,5 +254,6 @@ fn choose_plays(stage: Stage, candidates: [Candidate], notices_give_way: Bool) -
   }
 
   usual = with_shares_kept(stage, candidates, reserved, usual)
-  with_shortfalls_served(stage, candidates, reserved, usual, notices_give_way)
+  chosen = with_shortfalls_served(stage, candidates, reserved, usual, notices_give_way)
+  with_make_up_waiting(stage, candidates, reserved, chosen, notices_give_way) else chosen
 }

@@ -1,6 +1,6 @@
 // Composes one loop for one screen. It decides which play is added next, until nothing more is
 // wanted or fits.
-part catch_up, contention
+part catch_up, contention, look_ahead
 
 import ./arrangement { Packing }
 import ./capacity

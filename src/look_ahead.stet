@@ -1,0 +1,98 @@
+// Keeps make-up from putting another campaign more than a little behind. A loop that does no harm
+// by itself can leave two campaigns near that limit, with no next loop that serves them both. So
+// the loops after it are rehearsed, and if they go badly, the make-up waits.
+part of planner
+
+// With fewer, the last minute of a make-up would more often wait for good on a nearly full screen.
+const loops_ahead = 20
+
+// Whether it's a campaign that may be at most a little behind. `shortfall` can be a second too
+// high, as promises are rounded down, and that mustn't make one at the limit pass for an outage.
+fn Scale.is_near(self, candidate: Candidate) -> Bool {
+  candidate.demand is some(demand) and demand.shortfall() <= @a_little + 1
+}
+
+// What this many loops add to a campaign's promise, rounded up.
+fn Demand.seconds_in(self, loops: Int) -> Int { (loops * @share * @airtime).ceil_div(whole_share) }
+
+// Rehearses the loops after `first`, with no time for those that it leaves far behind. Returns how
+// many loops keep the rest at most a little behind, counting `first`. That's `Int.max_value()` if
+// they all get back to half of that.
+fn Scale.safe_loops(self, stage: Stage, candidates: [Candidate], first: [Cue]) -> Int {
+  claim result >= 0
+  claim if result > 0 {
+    every at in 0..candidates.size {
+      if @is_near(candidates[at]) {
+        candidates[at].shortfall_after(count_plays(first, at)) <= @a_little
+      }
+    }
+  }
+
+  // A late campaign joins the near ones before it's made up, since a poll can't tell them apart.
+  var near = Set<Int>(), worst = 0
+  for at, each in candidates {
+    short = each.shortfall_after(count_plays(first, at))
+    if @is_near(each) and short > @a_little { return 0 }
+    if short > @a_little + 1 { continue }
+    near.add(at)
+    worst = max(worst, short)
+  }
+
+  if worst <= @a_little / 2 { return Int.max_value() }
+  notices = reserve_notices(candidates, stage.length, 0)
+  var next = copy stage, later = copy candidates, cues = copy first
+  for passed in 1..=loops_ahead {
+    next.move_on(cues)
+    for at, edit each in later {
+      edit demand = each.demand else continue
+      demand.total.promised += demand.seconds_in(passed) - demand.seconds_in(passed - 1)
+      demand.total.delivered += count_plays(cues, at) * each.item.seconds
+    }
+
+    // At worst, the notices have the last loop of one four and the first of the next.
+    give_way = passed > 1 and (passed - 2) % (100 / notice_percent) != 0
+    offers = @offers(later, stage.length).filter(offer => near.has(offer.item))
+    cues = knapsack.best_loop(next, opening_notices(next, later, notices, give_way), offers)
+    worst = near.map(at => later[at].shortfall_after(count_plays(cues, at))).max() else 0
+    if worst > @a_little { return passed }
+    if worst <= @a_little / 2 { return Int.max_value() }
+  }
+
+  loops_ahead + 1
+}
+
+// Returns a loop in which those that are far behind have only the time that the others leave, if
+// the others are safe for longer after that than after `chosen`.
+fn with_make_up_waiting(
+  stage: Stage,
+  candidates: [Candidate],
+  reserved: Set<Int>,
+  chosen: [Cue],
+  notices_give_way: Bool,
+) -> List<Cue>? {
+  claim if result is some(cues) { is_sound(stage, cues) }
+  claim if result is some(cues) {
+    limit = 2 * longest_play(candidates, stage.length)
+    every at in 0..candidates.size {
+      if candidates[at].demand is some(demand) and demand.shortfall() <= limit {
+        candidates[at].shortfall_after(count_plays(cues, at)) <= limit
+      }
+    }
+  }
+
+  if has_too_many_plays(candidates, stage.length) { return none }
+  scale = Scale(candidates, stage.length)
+  to_beat = scale.safe_loops(stage, candidates, chosen)
+  if to_beat == Int.max_value() { return none }
+
+  offers = scale.offers(candidates, stage.length)
+  var cues = opening_notices(stage, candidates, reserved, notices_give_way)
+  for is_near in [true, false] {
+    theirs = offers.filter(offer => scale.is_near(candidates[offer.item]) == is_near)
+    cues = knapsack.best_loop(stage, cues, theirs)
+  }
+
+  cues = with_other_notices(stage, candidates, cues)
+  is_safer = scale.safe_loops(stage, candidates, cues) > to_beat
+  if is_safer and shares_fit(candidates, stage.length) { cues } else { none }
+}
