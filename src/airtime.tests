@@ -443,3 +443,13 @@ test "however large the late one's share, its make-up leaves the others at most 
   expect seen.worst[1..].all(seconds => seconds <= a_little(ads, []))
   expect seen.worst[0] <= 60 * late * percent / 100 + a_little(ads, [])
 }
+
+test "beside a rival that has to fill whole loops too, a late campaign doesn't go on losing" {
+  (late_one, other) = each((45, 33), (40, 40))
+  seen = day_with_late_file([
+    Ad { seconds: 30, percent: late_one, late: 20, is_rival: true },
+    Ad { seconds: 30, percent: other, is_rival: true },
+  ])
+
+  expect seen.worst[1] <= 60 and seen.worst[0] <= 12 * late_one + 60
+}

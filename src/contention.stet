@@ -27,12 +27,12 @@ fn longest_play(candidates: [Candidate], length: Seconds) -> Int {
   counted.map(each => Int(each.item.seconds)).max() else 0
 }
 
-fn Filled.campaign_seconds(self, candidates: [Candidate]) -> Int {
-  @cues.sum(cue => if candidates[cue.item].demand is none { 0 } else { cue.end - cue.start })
+fn campaign_seconds(candidates: [Candidate], cues: [Cue]) -> Int {
+  cues.sum(cue => if candidates[cue.item].demand is none { 0 } else { cue.end - cue.start })
 }
 
 fn Filled.holds_shares(self, candidates: [Candidate]) -> Bool {
-  @campaign_seconds(candidates) * whole_share >= booked(candidates)
+  campaign_seconds(candidates, @cues) * whole_share >= booked(candidates)
 }
 
 fn Filled.has_at_least(self, plays: [Int]) -> Bool {
@@ -227,7 +227,7 @@ fn with_shortfalls_served(
   proved require is_sound(stage, usual.cues)
   claim is_sound(stage, result)
 
-  if usual.campaign_seconds(candidates) == stage.length { return usual.cues }
+  if campaign_seconds(candidates, usual.cues) == stage.length { return usual.cues }
   if catch_up(stage, candidates, reserved, usual, notices_give_way) is some(cues) { return cues }
   chosen = with_make_up(stage, candidates, reserved, usual)
     else with_long_notice(stage, candidates, reserved, usual, notices_give_way)

@@ -15,12 +15,19 @@ fn Scale.is_near(self, candidate: Candidate) -> Bool {
 // What this many loops add to a campaign's promise, rounded up.
 fn Demand.seconds_in(self, loops: Int) -> Int { (loops * @share * @airtime).ceil_div(whole_share) }
 
-// Rehearses the loops after `first`, with no time for those that it leaves far behind. Returns how
-// many loops keep the rest at most a little behind, counting `first`. That's `Int.max_value()` if
-// they all get back to half of that.
-fn Scale.safe_loops(self, stage: Stage, candidates: [Candidate], first: [Cue]) -> Int {
-  claim result >= 0
-  claim if result > 0 {
+// For how many loops the near campaigns stay at most a little behind, and whether they're all back
+// to half of that by then.
+data Outlook { safe_loops: Size, recovers: Bool = false }
+
+fn Outlook.beats(self, other: Outlook) -> Bool {
+  if @recovers != other.recovers { return @recovers }
+  if @recovers { @safe_loops < other.safe_loops } else { @safe_loops > other.safe_loops }
+}
+
+// Rehearses `first` and the loops after it, which have no time for those that it leaves far behind.
+fn Scale.outlook(self, stage: Stage, candidates: [Candidate], first: [Cue]) -> Outlook {
+  claim if result.recovers { result.safe_loops > 0 }
+  claim if result.safe_loops > 0 {
     every at in 0..candidates.size {
       if @is_near(candidates[at]) {
         candidates[at].shortfall_after(count_plays(first, at)) <= @a_little
@@ -32,13 +39,13 @@ fn Scale.safe_loops(self, stage: Stage, candidates: [Candidate], first: [Cue]) -
   var near = Set<Int>(), worst = 0
   for at, each in candidates {
     short = each.shortfall_after(count_plays(first, at))
-    if @is_near(each) and short > @a_little { return 0 }
+    if @is_near(each) and short > @a_little { return Outlook { safe_loops: 0 } }
     if short > @a_little + 1 { continue }
     near.add(at)
     worst = max(worst, short)
   }
 
-  if worst <= @a_little / 2 { return Int.max_value() }
+  if worst <= @a_little / 2 { return Outlook { safe_loops: 1, recovers: true } }
   notices = reserve_notices(candidates, stage.length, 0)
   var next = copy stage, later = copy candidates, cues = copy first
   for passed in 1..=loops_ahead {
@@ -54,15 +61,15 @@ fn Scale.safe_loops(self, stage: Stage, candidates: [Candidate], first: [Cue]) -
     offers = @offers(later, stage.length).filter(offer => near.has(offer.item))
     cues = knapsack.best_loop(next, opening_notices(next, later, notices, give_way), offers)
     worst = near.map(at => later[at].shortfall_after(count_plays(cues, at))).max() else 0
-    if worst > @a_little { return passed }
-    if worst <= @a_little / 2 { return Int.max_value() }
+    if worst > @a_little { return Outlook { safe_loops: passed } }
+    if worst <= @a_little / 2 { return Outlook { safe_loops: passed + 1, recovers: true } }
   }
 
-  loops_ahead + 1
+  Outlook { safe_loops: loops_ahead + 1 }
 }
 
 // Returns a loop in which those that are far behind have only the time that the others leave, if
-// the others are safe for longer after that than after `chosen`.
+// that has a better outlook than `chosen`.
 fn with_make_up_waiting(
   stage: Stage,
   candidates: [Candidate],
@@ -82,8 +89,8 @@ fn with_make_up_waiting(
 
   if has_too_many_plays(candidates, stage.length) { return none }
   scale = Scale(candidates, stage.length)
-  to_beat = scale.safe_loops(stage, candidates, chosen)
-  if to_beat == Int.max_value() { return none }
+  to_beat = scale.outlook(stage, candidates, chosen)
+  if to_beat.recovers and to_beat.safe_loops == 1 { return none }
 
   offers = scale.offers(candidates, stage.length)
   var cues = opening_notices(stage, candidates, reserved, notices_give_way)
@@ -92,7 +99,10 @@ fn with_make_up_waiting(
     cues = knapsack.best_loop(stage, cues, theirs)
   }
 
+  // Make-up that's safe waits only for a loop that wastes nothing. That lets a rival get ahead once
+  // it's on the screen, and not lose a play to the break each time that it nears the limit.
+  if to_beat.recovers and campaign_seconds(candidates, cues) < stage.length { return none }
   cues = with_other_notices(stage, candidates, cues)
-  is_safer = scale.safe_loops(stage, candidates, cues) > to_beat
-  if is_safer and shares_fit(candidates, stage.length) { cues } else { none }
+  is_better = scale.outlook(stage, candidates, cues).beats(to_beat)
+  if is_better and shares_fit(candidates, stage.length) { cues } else { none }
 }
