@@ -18,7 +18,8 @@ None.
    and a screen speaks only for itself. An admin may do what any person may.
 8. One campaign's make-up, or a long notice, never puts a campaign that was up to date more than a
    little behind: short by more than twice the longest clip or notice that the screen plays. This
-   holds within the limits in README.md.
+   holds however large the late campaign's share or shortfall is, and to the end of its make-up,
+   within the limits in README.md. Where both can't be had, the make-up waits, and has the spare time.
 9. A campaign is never promised, or sent to play in, a second when its store is closed, except on a
    screen that's always on.
 10. Changing a store's hours never changes what was promised or delivered before the change.
@@ -32,7 +33,8 @@ None.
 Loops
 - A loop is filled in this order: notices up to a quarter of it, campaigns' shares, make-up plays,
   the remaining notices, and filler. A notice plays once in a loop, and they take turns at random
-  when they don't all fit. While campaigns are catching up, README.md's rule takes this one's place.
+  when they don't all fit. While campaigns are catching up or make-up is waiting, README.md's rules
+  take this one's place.
 - In one loop of every four, chosen at random, notices have their quarter whatever it costs. In the
   other three they give way to the campaign that goes first, if its clip is too long to fit beside
   them. If the shares add up to 75% or less, they also give way there to any campaign that would be
@@ -48,7 +50,9 @@ Loops
   What's still missing when the campaign ends stays in the report, and is made up if days are added.
 - Make-up that doesn't fit may take time from other campaigns, which catch up in later loops. If
   they can't lend enough, one that's short by part of a clip has that play early, in place of filler.
-  While campaigns are catching up, any of them may have such a play early.
+  While campaigns are catching up or make-up is waiting, any of them may have such a play early.
+- Make-up also waits for a loop that the others can fill completely, if one of them would be left over
+  half of "a little behind", and that brings it back sooner.
 - When not everything fits and nobody is catching up, the campaign that has had least of this hour's
   promise goes first. But if the shares add up to 100% or less, those that are at most a little
   behind first get the whole plays that they're owed, starting with the one that's short by most.

@@ -3,7 +3,7 @@
 // the loops after it are rehearsed, and if they go badly, the make-up waits.
 part of planner
 
-// With fewer, the last minute of a make-up would more often wait for good on a nearly full screen.
+// With fewer, the end of a make-up would more often wait for good on a nearly full screen.
 const loops_ahead = 20
 
 // Whether it's a campaign that may be at most a little behind. `shortfall` can be a second too
