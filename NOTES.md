@@ -61,6 +61,8 @@ Loops
 - Shares may add up to more than 100%. Each campaign then gets about the same part of its promise,
   and the report shows the rest as a shortfall. But a share of only a play or so an hour can be met
   in full, at the others' cost.
+- An overbooked screen's split is uneven if its long loop starts off the hour. Two rivals at 60% on a
+  loop of 1,800 get 94% and 70%.
 - The shares fit if some mix of loops would meet them all, with no campaign over twice its usual
   plays. Short notices are in one loop in four of that mix, or in all of them above 75%. With rivals,
   the mix has to leave some time to spare.
@@ -78,9 +80,15 @@ Loops
   for any number of seconds.
 - Rivals are two different advertisers who have a category in common.
 - Filler that parts two rivals in a loop is at least 2 seconds. Any other clip or notice parts them too.
+- A notice has no advertiser, so one whose file is a rival's clip can play next to a campaign.
 - `min_gap_seconds` runs from the end of a campaign's play to the start of its next. From one loop
   to the next it goes by the reported plays that were counted, and by `after`. So a screen whose
   clock is behind shortens that gap by as much.
+- A screen's clock that's ahead can cost a campaign with a tight gap its share. On a loop of 90 with a
+  clock one second ahead, 15 seconds at 45% with a gap of 15 loses about 165 seconds an hour beside
+  30 at 20%.
+- A gap can leave an accepted share unmet, with no `obstacle`, as with 10 seconds at 25% with a gap of
+  30, on a loop of 60.
 - Spacing is kept for each campaign, so two campaigns with the same file can play it twice in a row.
 - A clip doesn't play on a screen whose loop is shorter than the clip and its gap together.
 - A slot's `until` is at most a day ahead, and a campaign's is never past closing, by the hours saved
@@ -118,10 +126,13 @@ Campaigns and reports
   that ends more than 60 seconds in the future, or is longer than its clip, doesn't count.
 - Time before the end of a screen's last counted play never counts, so a report that arrives after
   a later one is `already_reported`. Plays of notices aren't reported.
+- One play of 0 seconds, or of a fraction, gets its whole report refused.
 - A report's shortfall is the sum of its screens' own, so one's extra plays don't offset another's.
 - A screen's `obstacle` is the first that applies of `loop_too_short`, `store_closed` and
   `not_downloaded`. It's `store_closed` if some of the campaign's dates and hours are still to come
   there, and the store will be open for none of them.
+- `not_downloaded` can show for a campaign whose file the screen isn't told to fetch, because it
+  starts in over a week or has just ended.
 - Stores, their earlier hours, advertisers, campaigns and retired screens are kept for good. A store's
   time zone, a screen's loop length and whether it's always on can't be changed.
 
