@@ -2,11 +2,9 @@
 import tasks
 import server/scenarios { kill, start }
 import ./scenes {
-  Booking, confirm_files, date_hours, hash, hours_body, log_in, marketer, object, put_last_day,
-  report_plays, wait_for, windows, with_server,
-}
-import ./trading {
-  book, early_booking, march, new_shop, obstacles, poll, promised, Shop, shortfall,
+  book, Booking, confirm_files, date_hours, early_booking, hash, hours_body, log_in, march,
+  marketer, new_shop, object, obstacles, poll, promised, put_last_day, report_plays, Shop,
+  shortfall, wait_for, windows, with_server,
 }
 
 // Takes a day of March 2027.
@@ -80,7 +78,7 @@ test "a shortfall is made up in the added days" with scenarios {
 test "an added day on which the store opens early clears `store_closed`" with scenarios {
   with_server(() => {
     shop = new_shop(nine_to_nine([date_hours("2027-03-08", "07:00-21:00")]), last_day: "2027-03-05")
-    c = book(shop.store, Booking { ..early_booking(), last_day: "2027-03-05" })
+    c = book(Booking { ..early_booking(shop.store), last_day: "2027-03-05" })
     confirm_files(shop.screen, ["a", "c"])
     wait_for(march("02 12:00:00"))
     expect obstacles(c) == ["store_closed"]

@@ -1,5 +1,6 @@
 // Helpers for the tests that run the real server on a simulated network, disk and clock. Each scene
 // starts on Monday 2027-03-01, just after 09:00 UTC.
+import json { Json }
 import time
 import server/scenarios { Reply, TestClient, anonymous, as_user, wait }
 import ./main
@@ -85,6 +86,18 @@ pub fn Booking.body(self) -> Text {
 
 pub fn Booking.book(self, by: TestClient) -> Text { created(by.post("/campaigns", @body())) }
 
+// A booking in one store, for a new advertiser. Two that have the same clip are rivals.
+pub fn booking_in(store: Str, clip: Str = "a") -> Booking {
+  Booking { advertiser: add_advertiser(log_in("admin"), "for-{clip}"), clip, store }
+}
+
+// Its hours are over before a store usually opens.
+pub fn early_booking(store: Str) -> Booking {
+  Booking { ..booking_in(store, "c"), share: "10", from: "06:00", until: "08:00" }
+}
+
+pub fn book(booking: Booking) -> Text { booking.book(log_in("admin")) }
+
 pub fn put_last_day(by: TestClient, campaign: Str, day: Str) -> Reply {
   by.put("/campaigns/{campaign}/last_day", object("'last_day':'{day}'"))
 }
@@ -127,6 +140,11 @@ pub fn confirm_files(screen: TestClient, clips: [Str]) {
   expect screen.put("/screen/files", object("'downloaded':[{hashes}]")).status() == 204
 }
 
+// Takes a day of March 2027 and a time in UTC, such as "02 09:00:00".
+pub fn march(when: Str) -> Moment {
+  time.parse("2027-03-{when.replace(" ", "T")}Z") else panic("that's a time")
+}
+
 // Waits for a time in UTC, on the first day of the scene.
 pub fn wait_until(time_of_day: Str) {
   wait_for(time.parse("2027-03-01T{time_of_day}Z") else panic("that's a time"))
@@ -144,4 +162,71 @@ pub fn play(campaign: Str, at: Str, seconds: Int) -> Text {
 
 pub fn report_plays(screen: TestClient, plays: [Text]) -> Reply {
   screen.post("/screen/plays", object("'plays':[{plays.join(",")}]"))
+}
+
+pub data Slot { kind: Text, seconds: Int, id: Text?, until: Moment? }
+pub data Loop is Json { composed_at: Moment, slots: List<Slot> }
+
+pub fn poll(screen: TestClient) -> Loop {
+  json.decode<Loop>(screen.get("/screen/loop?after=none").body)
+}
+
+// Returns the seconds into the loop at which each of a campaign's plays starts, and its `until`.
+pub fn Loop.plays_of(self, id: Str) -> List<(Int, Moment?)> {
+  var found = List<(Int, Moment?)>(), start = 0
+  for slot in @slots {
+    if slot.id == id { found.push((start, slot.until)) }
+    start += slot.seconds
+  }
+
+  found
+}
+
+pub fn Loop.seconds_of(self, kind: Str) -> Int {
+  @slots.filter(slot => slot.kind == kind).sum(slot => slot.seconds)
+}
+
+pub fn promised(id: Str) -> Int {
+  log_in("admin").get("/campaigns/{id}/report").int_at("promised_seconds")
+}
+
+pub fn shortfall(id: Str) -> Int {
+  log_in("admin").get("/campaigns/{id}/report").int_at("shortfall_seconds")
+}
+
+// Returns each screen's obstacle, with "" for none.
+pub fn obstacles(id: Str) -> List<Text> {
+  report = json.parse(log_in("admin").get("/campaigns/{id}/report").body)
+  report.at("screens").items().map(line => line.at("obstacle").opt_text() else "")
+}
+
+// A store with one screen, whose loop is 60 seconds. `a` is a clip of 15 seconds at 25%, all day
+// from 1 March, and its file is confirmed.
+pub data Shop { store: Text, screen_id: Text, screen: TestClient, a: Text }
+
+// It all happens in the first second of 09:00 on Monday 1 March.
+pub fn new_shop(hours: Str?, time_zone: Str = "UTC", last_day: Str = "2027-03-31") -> Shop {
+  store = add_store(time_zone)
+  if hours is some(body) { set_hours(store, body) }
+  (screen_id, screen) = add_screen(store, 60)
+  confirm_files(screen, ["a"])
+  Shop { store, screen_id, screen, a: book(Booking { ..booking_in(store), last_day }) }
+}
+
+// Polls and reports every pass between two times. Returns the most plays of `a` in one loop.
+pub fn Shop.trade(self, from: Str, until: Str) -> Int {
+  var most = 0
+  wait_for(march(from))
+  while Clock.now() < march(until) {
+    reply = poll(@screen)
+    plays = reply.plays_of(@a).map(((start, _)) => {
+      object("'campaign':'{@a}','started_at':'{reply.composed_at + 1s * start}','seconds':15")
+    })
+
+    most = max(most, plays.size)
+    wait_for(reply.composed_at + 60s)
+    expect report_plays(@screen, plays).status() == 200
+  }
+
+  most
 }

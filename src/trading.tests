@@ -1,46 +1,16 @@
 // What opening hours do to promises, plays, loops and reports, through the server.
-import json { Json }
-import time
-import server/scenarios { kill, start, TestClient }
+import server/scenarios { kill, start }
 import ./scenes {
-  add_advertiser, add_screen, add_store, Booking, confirm_files, date_hours, hours_body, log_in,
-  created, hash, notice_body, object, play, report_plays, set_hours, usual_hours, wait_for, windows,
-  with_server,
-}
-
-// Takes a day of March 2027 and a time in UTC, such as "02 09:00:00".
-pub fn march(when: Str) -> Moment {
-  time.parse("2027-03-{when.replace(" ", "T")}Z") else panic("that's a time")
-}
-
-// A store with one screen, whose loop is 60 seconds. `a` is a clip of 15 seconds at 25%, all day
-// from 1 March.
-pub data Shop { store: Text, screen_id: Text, screen: TestClient, a: Text }
-
-pub fn book(store: Str, terms: Booking) -> Text {
-  admin = log_in("admin")
-  Booking { ..terms, store, advertiser: add_advertiser(admin, "for-{terms.clip}") }.book(admin)
-}
-
-// It all happens in the first second of 09:00 on Monday 1 March.
-pub fn new_shop(hours: Str?, time_zone: Str = "UTC", last_day: Str = "2027-03-31") -> Shop {
-  store = add_store(time_zone)
-  if hours is some(body) { set_hours(store, body) }
-  (screen_id, screen) = add_screen(store, 60)
-  confirm_files(screen, ["a"])
-  Shop { store, screen_id, screen, a: book(store, Booking { advertiser: "", last_day }) }
-}
-
-pub fn promised(id: Str) -> Int {
-  log_in("admin").get("/campaigns/{id}/report").int_at("promised_seconds")
+  add_screen, book, Booking, booking_in, confirm_files, created, date_hours, early_booking, hash,
+  hours_body, log_in, march, new_shop, notice_body, obstacles, play, poll, promised, report_plays,
+  set_hours, shortfall, usual_hours, wait_for, windows, with_server,
 }
 
 test "a date replaces its weekday's hours, and only open seconds are promised" with scenarios {
   with_server(() => {
     shop =
       new_shop(usual_hours([date_hours("2027-03-03", ""), date_hours("2027-03-07", "10:00-16:00")]))
-    breakfast = Booking { advertiser: "", clip: "b", share: "10", from: "07:00", until: "11:00" }
-    b = book(shop.store, breakfast)
+    b = book(Booking { ..booking_in(shop.store, "b"), share: "10", from: "07:00", until: "11:00" })
     wait_for(march("08 09:00:00"))
     expect promised(shop.a) == 59_400 and promised(b) == 3_960
   })
@@ -111,28 +81,6 @@ test "the night that the clocks go forward is promised an hour less" with scenar
   })
 }
 
-pub data Slot { kind: Text, seconds: Int, id: Text?, until: Moment? }
-pub data Loop is Json { composed_at: Moment, slots: List<Slot> }
-
-pub fn poll(screen: TestClient) -> Loop {
-  json.decode<Loop>(screen.get("/screen/loop?after=none").body)
-}
-
-// Returns the seconds into the loop at which each of a campaign's plays starts, and its `until`.
-pub fn Loop.plays_of(self, id: Str) -> List<(Int, Moment?)> {
-  var found = List<(Int, Moment?)>(), start = 0
-  for slot in @slots {
-    if slot.id == id { found.push((start, slot.until)) }
-    start += slot.seconds
-  }
-
-  found
-}
-
-fn Loop.seconds_of(self, kind: Str) -> Int {
-  @slots.filter(slot => slot.kind == kind).sum(slot => slot.seconds)
-}
-
 test "a campaign plays only while the store is open, and a notice plays on" with scenarios {
   with_server(() => {
     shop = new_shop(usual_hours())
@@ -170,28 +118,6 @@ test "closing a store takes campaigns out of the very next loop" with scenarios 
     set_hours(shop.store, usual_hours([date_hours("2027-03-01", "")]))
     expect poll(shop.screen).seconds_of("campaign") == 0
   })
-}
-
-// Polls and reports every pass between two times. Returns the most plays of `a` in one loop.
-pub fn Shop.trade(self, from: Str, until: Str) -> Int {
-  var most = 0
-  wait_for(march(from))
-  while Clock.now() < march(until) {
-    reply = poll(@screen)
-    plays = reply.plays_of(@a).map(((start, _)) => {
-      object("'campaign':'{@a}','started_at':'{reply.composed_at + 1s * start}','seconds':15")
-    })
-
-    most = max(most, plays.size)
-    wait_for(reply.composed_at + 60s)
-    expect report_plays(@screen, plays).status() == 200
-  }
-
-  most
-}
-
-pub fn shortfall(id: Str) -> Int {
-  log_in("admin").get("/campaigns/{id}/report").int_at("shortfall_seconds")
 }
 
 test "a screen that's off whenever its store is closed has nothing to make up" with scenarios {
@@ -238,21 +164,11 @@ test "a screen that's always on plays, delivers and is promised all night" with 
   })
 }
 
-// Returns each screen's obstacle, with "" for none.
-pub fn obstacles(id: Str) -> List<Text> {
-  report = json.parse(log_in("admin").get("/campaigns/{id}/report").body)
-  report.at("screens").items().map(line => line.at("obstacle").opt_text() else "")
-}
-
-pub fn early_booking() -> Booking {
-  Booking { advertiser: "", clip: "c", share: "10", from: "06:00", until: "08:00" }
-}
-
 test "a report says when a store won't be open for any of what's left of a campaign"
     with scenarios {
   with_server(() => {
     shop = new_shop(usual_hours())
-    c = book(shop.store, early_booking())
+    c = book(early_booking(shop.store))
     wait_for(march("02 12:00:00"))
     expect promised(c) == 0 and obstacles(c) == ["store_closed"]
     expect shop.screen.get("/screen/files").text_at("fetch.0.sha256") == hash("c")
@@ -274,8 +190,8 @@ test "a closed store is no obstacle to a screen that's always on, or once a camp
   with_server(() => {
     shop = new_shop(usual_hours())
     _ = add_screen(shop.store, 60, always_on: true)
-    c = book(shop.store, Booking { ..early_booking(), last_day: "2027-03-02" })
-    too_long = book(shop.store, Booking { ..early_booking(), seconds: 61 })
+    c = book(Booking { ..early_booking(shop.store), last_day: "2027-03-02" })
+    too_long = book(Booking { ..early_booking(shop.store), seconds: 61 })
     expect obstacles(c) == ["store_closed", "not_downloaded"]
     expect obstacles(too_long) == ["loop_too_short", "loop_too_short"]
 
@@ -289,9 +205,9 @@ test "campaigns that run until 2099 are promised each week's own hours, for a ye
   set_time_limit(120s)
   with_server(() => {
     shop = new_shop(usual_hours())
-    terms = Booking { advertiser: "", share: "1", last_day: "2099-12-31" }
-    ids = List.filled_by(49, _ => book(shop.store, terms))
-    early = book(shop.store, Booking { ..early_booking(), last_day: "2099-12-31" })
+    last_day: Text = "2099-12-31"
+    ids = List.filled_by(49, _ => book(Booking { ..booking_in(shop.store), share: "1", last_day }))
+    early = book(Booking { ..early_booking(shop.store), last_day })
     for week in 1..=52 {
       wait_for(march("01 09:00:00") + 24h * 7 * week)
       odd_hours = hours_body([windows("10:00-20:00"); 7])
