@@ -1,26 +1,7 @@
-import server/scenarios { day, hour, Reply, TestClient, wait }
+import server/scenarios { day, hour, wait }
 import ./scenes {
   add_advertiser, add_screen, add_store, Booking, confirm_files, created, hash, log_in, manager,
-  notice_body, object, play, report_plays, wait_until, with_server,
-}
-
-// Shows a loop as "a15 notice10 5", where a clip is its hash's digit and a bare number is filler.
-fn shown(reply: Reply) -> Text {
-  List
-    .filled_by(reply.int_at("slots.size"), at => {
-      name: Text = match reply.text_at("slots.{at}.kind") {
-        "campaign" => reply.text_at("slots.{at}.sha256").first_bytes(1)
-        "notice" => "notice"
-        else => ""
-      }
-
-      "{name}{reply.int_at("slots.{at}.seconds")}"
-    })
-    .join(" ")
-}
-
-fn polled(screen: TestClient, after: Str = "none") -> Text {
-  shown(screen.get("/screen/loop?after={after}"))
+  march, next_loop, notice_body, object, play, report_plays, wait_until, with_server,
 }
 
 test "a clip plays only while the screen has confirmed its file, and until it's stopped"
@@ -29,16 +10,16 @@ test "a clip plays only while the screen has confirmed its file, and until it's 
     (admin, store) = (log_in("admin"), add_store("UTC"))
     ((_, screen), (_, other)) = (add_screen(store, 60), add_screen(store, 60))
     id = Booking { advertiser: add_advertiser(admin, "cola"), share: "50" }.book(admin)
-    expect polled(screen) == "60"
+    expect next_loop(screen).shown() == "60"
 
     confirm_files(screen, ["a"])
-    expect polled(screen) == "a15 15 a15 15" and polled(other) == "60"
+    expect next_loop(screen).shown() == "a15 15 a15 15" and next_loop(other).shown() == "60"
     confirm_files(screen, ["b"])
-    expect polled(screen) == "60"
+    expect next_loop(screen).shown() == "60"
 
     confirm_files(screen, ["a"])
     _ = admin.post("/campaigns/{id}/stop", "")
-    expect polled(screen) == "60"
+    expect next_loop(screen).shown() == "60"
   })
 }
 
@@ -50,12 +31,12 @@ test "a notice plays in its own store, and waits for its file if it has one" wit
     max = manager("max", store)
     _ = created(max.post("/stores/{store}/notices", notice_body("Closing early")))
     _ = created(max.post("/stores/{store}/notices", notice_body("Fresh bread", "b")))
-    expect polled(screen) == "notice10 50" and polled(elsewhere) == "60"
+    expect next_loop(screen).shown() == "notice10 50" and next_loop(elsewhere).shown() == "60"
     expect max.get("/screens/{id}/loop").text_at("slots.0.text") == "Closing early"
     expect max.get("/screens/{elsewhere_id}/loop").status() == 403
 
     confirm_files(screen, ["b"])
-    expect polled(screen) == "notice10 20 notice10 20"
+    expect next_loop(screen).shown() == "notice10 20 notice10 20"
   })
 }
 
@@ -79,12 +60,11 @@ test "a notice plays with its own file, in its local hours, and is over when the
       ("12:30:00", "60", none),
     ] {
       wait_until(time_in_utc)
-      reply = screen.get("/screen/loop")
-      expect shown(reply) == expected
+      reply = next_loop(screen, after: none)
+      expect reply.shown() == expected
       if until is some(end) {
-        at = if expected.starts_with("notice") { 0 } else { 1 }
-        expect reply.text_at("slots.{at}.sha256") == hash("b")
-        expect reply.text_at("slots.{at}.until") == "2027-03-01T{end}.000Z"
+        slot = reply.slots[if expected.starts_with("notice") { 0 } else { 1 }]
+        expect slot.sha256 == hash("b") and slot.until == march("01 {end}")
       }
     }
   })
@@ -106,14 +86,14 @@ test "a clip plays in its own stores, on its dates and in its local hours" with 
 
     for each in [screen, elsewhere] { confirm_files(each, ["a"]) }
 
-    expect polled(screen) == "60"  // It's 18:00 in Tokyo.
+    expect next_loop(screen).shown() == "60"  // It's 18:00 in Tokyo.
     wait(hour)
     expect screen.get("/screen/loop").text_at("slots.0.until") == "2027-03-01T11:00:00.000Z"
-    expect polled(elsewhere) == "60"
+    expect next_loop(elsewhere).shown() == "60"
     wait(hour)
-    expect polled(screen) == "60"
+    expect next_loop(screen).shown() == "60"
     wait(day - hour)
-    expect polled(screen) == "60"
+    expect next_loop(screen).shown() == "60"
   })
 }
 
@@ -128,9 +108,9 @@ test "a clip and a notice play in hours that begin and end between two polls" wi
     confirm_files(screen, ["a"])
 
     wait_until("10:00:00")
-    expect polled(screen) == "900 a90 2610"
+    expect next_loop(screen).shown() == "900 a90 2610"
     wait_until("11:00:00")
-    expect polled(screen) == "1800 notice10 1790"
+    expect next_loop(screen).shown() == "1800 notice10 1790"
   })
 }
 
@@ -143,13 +123,13 @@ test "rivals are kept apart from one loop to the next, and as soon as they becom
     a = Booking { advertiser: coke, clip: "a", share: "40" }.book(admin)
     b = Booking { advertiser: crisps, clip: "b", share: "40", last_day: "2027-03-30" }.book(admin)
     confirm_files(screen, ["a", "b"])
-    expect shown(screen.get("/screen/loop")) == "b15 a15 4"
+    expect next_loop(screen, after: none).shown() == "b15 a15 4"
 
     _ = admin.put("/advertisers/{crisps}", object("'name':'Crisps','categories':['snacks','cola']"))
-    expect polled(screen) == "b15 2 a15 2"
-    expect polled(screen, after: b) == "b15 2 a15 2"
-    expect polled(screen, after: a) == "2 b15 2 a15"
-    expect shown(screen.get("/screen/loop")) == "2 b15 2 a15"
+    expect next_loop(screen).shown() == "b15 2 a15 2"
+    expect next_loop(screen, after: b).shown() == "b15 2 a15 2"
+    expect next_loop(screen, after: a).shown() == "2 b15 2 a15"
+    expect next_loop(screen, after: none).shown() == "2 b15 2 a15"
     expect screen.get("/screen/loop?after=nothing").status() == 400
   })
 }
@@ -160,11 +140,11 @@ test "a clip's gap carries over from the loop before" with scenarios {
     (_, screen) = add_screen(add_store("UTC"), 60)
     id = Booking { advertiser: add_advertiser(admin, "cola"), gap: 40 }.book(admin)
     confirm_files(screen, ["a"])
-    expect polled(screen, after: id) == "40 a15 5"
+    expect next_loop(screen, after: id).shown() == "40 a15 5"
 
     wait_until("10:00:25")
     _ = report_plays(screen, [play(id, "10:00:00", 15)])
-    expect polled(screen) == "30 a15 15"
+    expect next_loop(screen).shown() == "30 a15 15"
   })
 }
 
@@ -176,10 +156,10 @@ test "without `after`, a rival counts even if an advertiser lists a category twi
       created(admin.post("/advertisers", object("'name':'Fizz','categories':['cola','cola']")))
     _ = Booking { advertiser: twice }.book(admin)
     confirm_files(screen, ["a"])
-    expect shown(screen.get("/screen/loop")) == "a15 45"
+    expect next_loop(screen, after: none).shown() == "a15 45"
 
     _ = add_advertiser(admin, "cola")
-    expect shown(screen.get("/screen/loop")) == "2 a15 43"
+    expect next_loop(screen, after: none).shown() == "2 a15 43"
   })
 }
 
@@ -200,7 +180,7 @@ test "a loop waits only for rivals of what it follows, even if that campaign has
     ] {
       before = Booking { advertiser }.book(admin)
       _ = admin.post("/campaigns/{before}/stop", "")
-      expect polled(screen, after: before) == expected
+      expect next_loop(screen, after: before).shown() == expected
     }
   })
 }

@@ -1,17 +1,8 @@
 import tasks
-import server/scenarios { hour, Reply, wait }
+import server/scenarios { hour, wait }
 import ./scenes {
-  add_advertiser, add_screen, add_store, Booking, log_in, play, report_plays, wait_until,
-  with_server,
-}
-
-// Shows a reply as "counted 15, already_reported 0".
-fn outcomes(reply: Reply) -> Text {
-  List
-    .filled_by(reply.int_at("plays.size"), at => {
-      "{reply.text_at("plays.{at}.outcome")} {reply.int_at("plays.{at}.counted_seconds")}"
-    })
-    .join(", ")
+  add_advertiser, add_screen, add_store, Booking, log_in, play, receipts, report_of, report_plays,
+  wait_until, with_server,
 }
 
 test "no second is counted twice, even for two campaigns" with scenarios {
@@ -23,9 +14,10 @@ test "no second is counted twice, even for two campaigns" with scenarios {
     wait(2 * hour)
 
     unsorted = [play(a, "10:01:00", 15), play(a, "10:00:00", 15), play(b, "10:00:10", 15)]
-    expect outcomes(report_plays(screen, unsorted)) == "counted 15, counted 15, counted 10"
-    expect outcomes(report_plays(screen, unsorted + [play(b, "10:01:15", 4)]))
-      == "already_reported 0, already_reported 0, already_reported 0, counted 4"
+    expect receipts(report_plays(screen, unsorted))
+      == [("counted", 15), ("counted", 15), ("counted", 10)]
+    expect receipts(report_plays(screen, unsorted + [play(b, "10:01:15", 4)]))
+      == [("already_reported", 0), ("already_reported", 0), ("already_reported", 0), ("counted", 4)]
   })
 }
 
@@ -38,16 +30,16 @@ test "only time that was booked counts, and a bad play doesn't spoil the rest" w
     elsewhere = Booking { ..booking, store: add_store("Europe/Paris") }.book(admin)
     wait(2 * hour)
 
-    for (sent, outcome) in [
-      (play(id, "08:00:00", 15), "off_schedule 0"),  // It wasn't booked yet.
-      (play(id, "23:00:00", 15), "in_future 0"),
-      (play(id, "10:00:00", 16), "longer_than_clip 0"),
-      (play("nothing", "10:00:00", 15), "unknown_campaign 0"),
-      (play(elsewhere, "10:00:00", 15), "off_schedule 0"),
-      (play(id, "10:40:00", 15), "off_schedule 0"),
-      (play(id, "10:29:55", 15), "counted 5"),
+    for (sent, outcome, seconds) in [
+      (play(id, "08:00:00", 15), "off_schedule", 0),  // It wasn't booked yet.
+      (play(id, "23:00:00", 15), "in_future", 0),
+      (play(id, "10:00:00", 16), "longer_than_clip", 0),
+      (play("nothing", "10:00:00", 15), "unknown_campaign", 0),
+      (play(elsewhere, "10:00:00", 15), "off_schedule", 0),
+      (play(id, "10:40:00", 15), "off_schedule", 0),
+      (play(id, "10:29:55", 15), "counted", 5),
     ] {
-      expect outcomes(report_plays(screen, [sent])) == outcome
+      expect receipts(report_plays(screen, [sent])) == [(outcome, seconds)]
     }
   })
 }
@@ -62,8 +54,8 @@ test "when a report is sent three times at once, one counts" with scenarios {
     replies = simulate(only: [], () => tasks.map_index(3, _ => report_plays(screen, [
       play(id, "10:00:00", 15),
     ])))
-    expect replies.map(outcomes).sorted()
-      == ["already_reported 0", "already_reported 0", "counted 15"]
+    expect replies.map(receipts).sorted()
+      == [[("already_reported", 0)], [("already_reported", 0)], [("counted", 15)]]
   })
 }
 
@@ -105,8 +97,7 @@ test "however reports overlap or repeat, each second is delivered once at most" 
       }
 
       for number, id in ids {
-        expect admin.get("/campaigns/{id}/report").int_at("delivered_seconds")
-          == owners.count((_, owner) => owner == number)
+        expect report_of(id, admin).delivered == owners.count((_, owner) => owner == number)
       }
     }
   })

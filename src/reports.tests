@@ -2,17 +2,7 @@ import tasks
 import server/scenarios { day, hour, kill, start, TestClient, wait }
 import ./scenes {
   add_advertiser, add_screen, add_store, Booking, confirm_files, created, log_in, manager,
-  notice_body, object, play, report_plays, wait_until, with_server,
-}
-
-// Returns the promised, delivered and missing seconds.
-fn totals(by: TestClient, id: Str) -> (Int, Int, Int) {
-  report = by.get("/campaigns/{id}/report")
-  (
-    report.int_at("promised_seconds"),
-    report.int_at("delivered_seconds"),
-    report.int_at("shortfall_seconds"),
-  )
+  next_loop, notice_body, play, play_from, report_of, report_plays, wait_until, with_server,
 }
 
 test "a report adds up its screens, and one's extra plays don't hide another's shortfall"
@@ -23,12 +13,12 @@ test "a report adds up its screens, and one's extra plays don't hide another's s
     _ = add_screen(add_store("UTC"), 60)
     advertiser = add_advertiser(admin, "cola")
     id = Booking { advertiser, store, share: "12.5", from: "10:00", until: "10:04" }.book(admin)
-    expect totals(admin, id) == (0, 0, 0)
+    expect report_of(id, admin).totals() == (0, 0, 0)
 
     wait(2 * hour)
     _ = report_plays(busy, ["10:00:00", "10:01:00", "10:02:00"].map(at => play(id, at, 15)))
-    expect totals(admin, id) == (60, 45, 30)
-    expect admin.get("/campaigns/{id}/report").int_at("screens.size") == 2
+    expect report_of(id, admin).totals() == (60, 45, 30)
+    expect report_of(id, admin).screens.size == 2
     expect manager("max", store).get("/campaigns/{id}/report").status() == 403
   })
 }
@@ -42,15 +32,15 @@ test "a promise runs only while both the campaign and the screen are in service"
     )
     wait(day)
     _ = add_screen(store, 60)
-    expect totals(admin, id).0 == 900
+    expect report_of(id, admin).promised == 900
 
     _ = admin.post("/screens/{first}/retire", "")
     wait(day)
-    expect totals(admin, id).0 == 1_800
+    expect report_of(id, admin).promised == 1_800
 
     _ = admin.post("/campaigns/{id}/stop", "")
     wait(day)
-    expect totals(admin, id).0 == 1_800
+    expect report_of(id, admin).promised == 1_800
   })
 }
 
@@ -60,12 +50,11 @@ test "a report says why a screen can't play the clip" with scenarios {
     (_, screen) = add_screen(add_store("UTC"), 60)
     booking = Booking { advertiser: add_advertiser(admin, "cola"), share: "5", gap: 45 }
     (fits, too_long) = (booking.book(admin), Booking { ..booking, gap: 46 }.book(admin))
-    expect admin.get("/campaigns/{fits}/report").text_at("screens.0.obstacle") == "not_downloaded"
+    expect report_of(fits, admin).obstacles() == ["not_downloaded"]
 
     confirm_files(screen, ["a"])
     expect not admin.get("/campaigns/{fits}/report").contains("obstacle")
-    expect admin.get("/campaigns/{too_long}/report").text_at("screens.0.obstacle")
-      == "loop_too_short"
+    expect report_of(too_long, admin).obstacles() == ["loop_too_short"]
   })
 }
 
@@ -74,24 +63,19 @@ test "a report says why a screen can't play the clip" with scenarios {
 fn run_screen(screen: TestClient, passes: Int) -> Int {
   var after: Text = "none", now = Clock.now().round_down(1s), notices = 0
   for _ in 0..passes {
-    reply = screen.get("/screen/loop?after={after}")
     var plays = List<Text>()
-    for at in 0..reply.int_at("slots.size") {
-      seconds = reply.int_at("slots.{at}.seconds")
-      id: Text = if reply.text_at("slots.{at}.kind") == "campaign" {
-        reply.text_at("slots.{at}.id")
+    for slot in next_loop(screen, after).slots {
+      id: Text = if slot.kind == "campaign" {
+        slot.id else panic("a clip has an id")
       } else {
         "none"
       }
 
       expect id == after or id == "none" or after == "none"
-      if id != "none" {
-        plays.push(object("'campaign':'{id}','started_at':'{now}','seconds':{seconds}"))
-      }
-
-      if reply.text_at("slots.{at}.kind") == "notice" { notices += 1 }
+      if id != "none" { plays.push(play_from(id, now, slot.seconds)) }
+      if slot.kind == "notice" { notices += 1 }
       after = id
-      now += 1s * seconds
+      now += 1s * slot.seconds
     }
 
     wait(now - Clock.now())
@@ -116,12 +100,15 @@ test "later loops make up for an outage, and then go back to the usual share" wi
 
     confirm_files(screen, ["a", "b"])
     wait_until("10:20:00")
-    expect totals(admin, coke) == (300, 0, 300) and totals(admin, pepsi) == (150, 0, 150)
+    expect report_of(coke, admin).totals() == (300, 0, 300)
+      and report_of(pepsi, admin).totals() == (150, 0, 150)
 
     _ = run_screen(screen, 10)
-    expect totals(admin, coke) == (600, 600, 0) and totals(admin, pepsi) == (300, 300, 0)
+    expect report_of(coke, admin).totals() == (600, 600, 0)
+      and report_of(pepsi, admin).totals() == (300, 300, 0)
     _ = run_screen(screen, 10)
-    expect totals(admin, coke) == (900, 900, 0) and totals(admin, pepsi) == (450, 450, 0)
+    expect report_of(coke, admin).totals() == (900, 900, 0)
+      and report_of(pepsi, admin).totals() == (450, 450, 0)
   })
 }
 
@@ -136,12 +123,12 @@ test "whatever fails, an acknowledged play is kept and a retry doesn't count it 
 
     plays = [play(id, "10:00:00", 15), play(id, "10:01:00", 15)]
     replies = simulate(() => tasks.map_index(3, at => report_plays(screens[at], plays)))
-    expect totals(admin, id).1 >= 30 * replies.count(reply => reply.end is :status(200))
+    expect report_of(id, admin).delivered >= 30 * replies.count(reply => reply.end is :status(200))
 
     for screen in screens { expect report_plays(screen, plays).status() == 200 }
     kill()
     start([])
-    expect totals(admin, id).1 == 90
+    expect report_of(id, admin).delivered == 90
   })
 }
 
@@ -156,7 +143,7 @@ test "a short notice doesn't keep a long clip off a screen that's nearly empty" 
 
     wait_until("10:00:00")
     _ = run_screen(screen, 40)
-    expect totals(admin, id) == (240, 240, 0)
+    expect report_of(id, admin).totals() == (240, 240, 0)
   })
 }
 
@@ -189,6 +176,6 @@ test "whatever their lengths, a campaign keeps up with its share and notices get
 
     wait_until("10:00:00")
     expect run_screen(screen, 24) >= 6
-    expect totals(admin, id).2 <= 3 * seconds
+    expect report_of(id, admin).shortfall <= 3 * seconds
   })
 }

@@ -146,29 +146,52 @@ pub fn march(when: Str) -> Moment {
 }
 
 // Waits for a time in UTC, on the first day of the scene.
-pub fn wait_until(time_of_day: Str) {
-  wait_for(time.parse("2027-03-01T{time_of_day}Z") else panic("that's a time"))
-}
+pub fn wait_until(time_of_day: Str) { wait_for(march("01 {time_of_day}")) }
 
 // A long wait is made in jumps, and can end a little early.
 pub fn wait_for(moment: Moment) {
   while Clock.now() < moment { wait(max(moment - Clock.now(), 1ms)) }
 }
 
+// `started_at` is a Moment, or its text.
+pub fn play_from<T: Shown>(campaign: Str, started_at: T, seconds: Int) -> Text {
+  object("'campaign':'{campaign}','started_at':'{started_at}','seconds':{seconds}")
+}
+
 // A play on the first day of the scene, at a time in UTC.
 pub fn play(campaign: Str, at: Str, seconds: Int) -> Text {
-  object("'campaign':'{campaign}','started_at':'2027-03-01T{at}Z','seconds':{seconds}")
+  play_from(campaign, "2027-03-01T{at}Z", seconds)
 }
 
 pub fn report_plays(screen: TestClient, plays: [Text]) -> Reply {
   screen.post("/screen/plays", object("'plays':[{plays.join(",")}]"))
 }
 
-pub data Slot { kind: Text, seconds: Int, id: Text?, until: Moment? }
+// Returns the outcome of each play in a report, and the seconds that it counted for.
+pub fn receipts(reply: Reply) -> List<(Text, Int)> {
+  List.filled_by(reply.int_at("plays.size"), at => {
+    (reply.text_at("plays.{at}.outcome"), reply.int_at("plays.{at}.counted_seconds"))
+  })
+}
+
+pub data Slot { kind: Text, seconds: Int, id: Text?, sha256: Text?, until: Moment? }
 pub data Loop is Json { composed_at: Moment, slots: List<Slot> }
 
-pub fn poll(screen: TestClient) -> Loop {
-  json.decode<Loop>(screen.get("/screen/loop?after=none").body)
+// With none for `after`, the screen doesn't say what it's showing.
+pub fn next_loop(screen: TestClient, after: Str? = "none") -> Loop {
+  query: Text = if after is some(id) { "?after={id}" } else { "" }
+  json.decode<Loop>(screen.get("/screen/loop{query}").body)
+}
+
+// Shows a loop as "a15 notice10 5", where a clip is its hash's digit and a bare number is filler.
+pub fn Loop.shown(self) -> Text {
+  names = @slots.map(slot => match slot.kind {
+    "campaign" => "{slot.sha256?.first_bytes(1) else panic("a clip has a file")}{slot.seconds}"
+    "notice" => "notice{slot.seconds}"
+    else => "{slot.seconds}"
+  })
+
+  names.join(" ")
 }
 
 // Returns the seconds into the loop at which each of a campaign's plays starts, and its `until`.
@@ -186,19 +209,24 @@ pub fn Loop.seconds_of(self, kind: Str) -> Int {
   @slots.filter(slot => slot.kind == kind).sum(slot => slot.seconds)
 }
 
-pub fn promised(id: Str) -> Int {
-  log_in("admin").get("/campaigns/{id}/report").int_at("promised_seconds")
+pub data ScreenLine { promised_seconds: Int, obstacle: Text? }
+pub data Report { promised: Int, delivered: Int, shortfall: Int, screens: List<ScreenLine> }
+
+pub Report is Json {
+  promised as "promised_seconds"
+  delivered as "delivered_seconds"
+  shortfall as "shortfall_seconds"
 }
 
-pub fn shortfall(id: Str) -> Int {
-  log_in("admin").get("/campaigns/{id}/report").int_at("shortfall_seconds")
+// Unless `by` is given, the admin signs in afresh, since a scene can outlast a session.
+pub fn report_of(campaign: Str, by: TestClient? = none) -> Report {
+  json.decode<Report>((by else log_in("admin")).get("/campaigns/{campaign}/report").body)
 }
+
+pub fn Report.totals(self) -> (Int, Int, Int) { (@promised, @delivered, @shortfall) }
 
 // Returns each screen's obstacle, with "" for none.
-pub fn obstacles(id: Str) -> List<Text> {
-  report = json.parse(log_in("admin").get("/campaigns/{id}/report").body)
-  report.at("screens").items().map(line => line.at("obstacle").opt_text() else "")
-}
+pub fn Report.obstacles(self) -> List<Text> { @screens.map(line => line.obstacle else "") }
 
 // A store with one screen, whose loop is 60 seconds. `a` is a clip of 15 seconds at 25%, all day
 // from 1 March, and its file is confirmed.
@@ -218,11 +246,9 @@ pub fn Shop.trade(self, from: Str, until: Str) -> Int {
   var most = 0
   wait_for(march(from))
   while Clock.now() < march(until) {
-    reply = poll(@screen)
-    plays = reply.plays_of(@a).map(((start, _)) => {
-      object("'campaign':'{@a}','started_at':'{reply.composed_at + 1s * start}','seconds':15")
-    })
-
+    reply = next_loop(@screen)
+    plays =
+      reply.plays_of(@a).map(((start, _)) => play_from(@a, reply.composed_at + 1s * start, 15))
     most = max(most, plays.size)
     wait_for(reply.composed_at + 60s)
     expect report_plays(@screen, plays).status() == 200

@@ -2,8 +2,8 @@
 import server/scenarios { kill, start }
 import ./scenes {
   add_screen, book, Booking, booking_in, confirm_files, created, date_hours, early_booking, hash,
-  hours_body, log_in, march, new_shop, notice_body, obstacles, play, poll, promised, report_plays,
-  set_hours, shortfall, usual_hours, wait_for, windows, with_server,
+  hours_body, log_in, march, new_shop, next_loop, notice_body, play, receipts, report_of,
+  report_plays, set_hours, usual_hours, wait_for, windows, with_server,
 }
 
 test "a date replaces its weekday's hours, and only open seconds are promised" with scenarios {
@@ -12,7 +12,7 @@ test "a date replaces its weekday's hours, and only open seconds are promised" w
       new_shop(usual_hours([date_hours("2027-03-03", ""), date_hours("2027-03-07", "10:00-16:00")]))
     b = book(Booking { ..booking_in(shop.store, "b"), share: "10", from: "07:00", until: "11:00" })
     wait_for(march("08 09:00:00"))
-    expect promised(shop.a) == 59_400 and promised(b) == 3_960
+    expect report_of(shop.a).promised == 59_400 and report_of(b).promised == 3_960
   })
 }
 
@@ -20,15 +20,15 @@ test "new hours leave what was promised alone, even with a past date" with scena
   with_server(() => {
     shop = new_shop(none)
     wait_for(march("02 12:00:00"))
-    expect promised(shop.a) == 24_300
+    expect report_of(shop.a).promised == 24_300
     set_hours(shop.store, usual_hours([date_hours("2027-03-01", "")]))
-    expect promised(shop.a) == 24_300
+    expect report_of(shop.a).promised == 24_300
 
     wait_for(march("03 09:00:00"))
-    expect promised(shop.a) == 32_400
+    expect report_of(shop.a).promised == 32_400
     kill()
     start([])
-    expect promised(shop.a) == 32_400
+    expect report_of(shop.a).promised == 32_400
   })
 }
 
@@ -41,14 +41,13 @@ test "a play counts by the hours that were in force when it played" with scenari
     set_hours(shop.store, usual_hours())
 
     plays = ["14:00:00", "14:59:50", "15:30:00"].map(at => play(shop.a, at, 15))
-    reply = report_plays(shop.screen, plays)
-    expect [0, 1, 2].map(at => reply.int_at("plays.{at}.counted_seconds")) == [15, 10, 0]
-    expect reply.text_at("plays.2.outcome") == "off_schedule"
+    expect receipts(report_plays(shop.screen, plays))
+      == [("counted", 15), ("counted", 10), ("off_schedule", 0)]
 
     wait_for(march("01 21:00:00"))
-    expect promised(shop.a) == 9_900
+    expect report_of(shop.a).promised == 9_900
     set_hours(shop.store, hours_body([windows(""); 7]))
-    expect log_in("admin").get("/campaigns/{shop.a}/report").int_at("delivered_seconds") == 25
+    expect report_of(shop.a).delivered == 25
   })
 }
 
@@ -61,7 +60,7 @@ test "a promise is rounded down once, however often the hours change" with scena
       set_hours(shop.store, usual_hours())
     }
 
-    expect promised(shop.a) == 2
+    expect report_of(shop.a).promised == 2
   })
 }
 
@@ -74,7 +73,7 @@ test "the night that the clocks go forward is promised an hour less" with scenar
     shop = new_shop(saturday_nights(), "Europe/London")
     totals = ["20 12:00:00", "21 12:00:00", "28 12:00:00"].map(when => {
       wait_for(march(when))
-      promised(shop.a)
+      report_of(shop.a).promised
     })
 
     expect totals == [10_800, 10_800 + 5_400, 10_800 + 5_400 + 4_500]
@@ -86,18 +85,18 @@ test "a campaign plays only while the store is open, and a notice plays on" with
     shop = new_shop(usual_hours())
     _ = created(log_in("admin").post("/stores/{shop.store}/notices", notice_body("Back at nine")))
     wait_for(march("01 12:00:00"))
-    at_noon = poll(shop.screen).plays_of(shop.a)
+    at_noon = next_loop(shop.screen).plays_of(shop.a)
     expect at_noon.size > 0 and at_noon.all(((_, until)) => until == march("01 21:00:00"))
 
     wait_for(march("01 20:59:50"))
-    expect poll(shop.screen).plays_of(shop.a).is_empty()
+    expect next_loop(shop.screen).plays_of(shop.a).is_empty()
 
     wait_for(march("01 22:00:00"))
-    at_night = poll(shop.screen)
+    at_night = next_loop(shop.screen)
     expect at_night.seconds_of("notice") == 10 and at_night.seconds_of("filler") == 50
 
     wait_for(march("02 08:59:30"))
-    at_opening = poll(shop.screen).plays_of(shop.a)
+    at_opening = next_loop(shop.screen).plays_of(shop.a)
     expect at_opening.size > 0 and at_opening.all(((start, _)) => start >= 30)
   })
 }
@@ -106,7 +105,7 @@ test "midnight is no break if both sides are open" with scenarios {
   with_server(() => {
     shop = new_shop(saturday_nights(), "Europe/London")
     wait_for(march("20 23:59:55"))
-    plays = poll(shop.screen).plays_of(shop.a)
+    plays = next_loop(shop.screen).plays_of(shop.a)
     expect plays.size > 0 and plays.all(((_, until)) => until == march("21 04:00:00"))
   })
 }
@@ -114,9 +113,9 @@ test "midnight is no break if both sides are open" with scenarios {
 test "closing a store takes campaigns out of the very next loop" with scenarios {
   with_server(() => {
     shop = new_shop(usual_hours())
-    expect poll(shop.screen).seconds_of("campaign") == 15
+    expect next_loop(shop.screen).seconds_of("campaign") == 15
     set_hours(shop.store, usual_hours([date_hours("2027-03-01", "")]))
-    expect poll(shop.screen).seconds_of("campaign") == 0
+    expect next_loop(shop.screen).seconds_of("campaign") == 0
   })
 }
 
@@ -125,7 +124,7 @@ test "a screen that's off whenever its store is closed has nothing to make up" w
   with_server(() => {
     shop = new_shop(usual_hours())
     for day in ["01", "02", "03"] { expect shop.trade("{day} 09:00:00", "{day} 21:00:00") == 1 }
-    expect promised(shop.a) == 32_400 and shortfall(shop.a) <= 15
+    expect report_of(shop.a).promised == 32_400 and report_of(shop.a).shortfall <= 15
   })
 }
 
@@ -136,11 +135,11 @@ test "a real shortfall waits through the night, and is made up after opening" wi
     _ = shop.trade("01 09:00:00", "01 20:00:00")
     for when in ["01 21:00:00", "02 09:00:00"] {
       wait_for(march(when))
-      expect shortfall(shop.a) == 900
+      expect report_of(shop.a).shortfall == 900
     }
 
     expect shop.trade("02 09:00:00", "02 10:05:00") == 2
-    expect shortfall(shop.a) <= 15
+    expect report_of(shop.a).shortfall <= 15
   })
 }
 
@@ -151,16 +150,14 @@ test "a screen that's always on plays, delivers and is promised all night" with 
     confirm_files(window, ["a"])
     _ = created(log_in("admin").post("/stores/{shop.store}/notices", notice_body("Back at nine")))
     wait_for(march("01 22:00:00"))
-    at_night = poll(window)
+    at_night = next_loop(window)
     plays = at_night.plays_of(shop.a)
     expect plays.size > 0 and plays.all(((_, until)) => until == march("02 22:00:00"))
     expect at_night.seconds_of("notice") == 10
-    reply = report_plays(window, [play(shop.a, "21:30:00", 15)])
-    expect reply.int_at("plays.0.counted_seconds") == 15
+    expect receipts(report_plays(window, [play(shop.a, "21:30:00", 15)])) == [("counted", 15)]
 
     wait_for(march("03 21:00:00"))
-    report = log_in("admin").get("/campaigns/{shop.a}/report")
-    expect [0, 1].map(at => report.int_at("screens.{at}.promised_seconds")) == [32_400, 54_000]
+    expect report_of(shop.a).screens.map(line => line.promised_seconds) == [32_400, 54_000]
   })
 }
 
@@ -170,18 +167,18 @@ test "a report says when a store won't be open for any of what's left of a campa
     shop = new_shop(usual_hours())
     c = book(early_booking(shop.store))
     wait_for(march("02 12:00:00"))
-    expect promised(c) == 0 and obstacles(c) == ["store_closed"]
+    expect report_of(c).promised == 0 and report_of(c).obstacles() == ["store_closed"]
     expect shop.screen.get("/screen/files").text_at("fetch.0.sha256") == hash("c")
 
     set_hours(shop.store, usual_hours([date_hours("2027-03-06", "07:00-21:00")]))
-    expect obstacles(c) == ["not_downloaded"]
+    expect report_of(c).obstacles() == ["not_downloaded"]
     confirm_files(shop.screen, ["a", "c"])
-    expect obstacles(c) == [""]
+    expect report_of(c).obstacles() == [""]
 
     wait_for(march("02 23:00:00"))
-    expect obstacles(shop.a) == [""]
+    expect report_of(shop.a).obstacles() == [""]
     wait_for(march("06 12:00:00"))
-    expect promised(c) == 360 and obstacles(c) == ["store_closed"]
+    expect report_of(c).promised == 360 and report_of(c).obstacles() == ["store_closed"]
   })
 }
 
@@ -192,11 +189,11 @@ test "a closed store is no obstacle to a screen that's always on, or once a camp
     _ = add_screen(shop.store, 60, always_on: true)
     c = book(Booking { ..early_booking(shop.store), last_day: "2027-03-02" })
     too_long = book(Booking { ..early_booking(shop.store), seconds: 61 })
-    expect obstacles(c) == ["store_closed", "not_downloaded"]
-    expect obstacles(too_long) == ["loop_too_short", "loop_too_short"]
+    expect report_of(c).obstacles() == ["store_closed", "not_downloaded"]
+    expect report_of(too_long).obstacles() == ["loop_too_short", "loop_too_short"]
 
     wait_for(march("02 08:00:00"))
-    expect obstacles(c) == ["not_downloaded", "not_downloaded"]
+    expect report_of(c).obstacles() == ["not_downloaded", "not_downloaded"]
   })
 }
 
@@ -214,10 +211,10 @@ test "campaigns that run until 2099 are promised each week's own hours, for a ye
       set_hours(shop.store, if week % 2 == 0 { usual_hours() } else { odd_hours })
     }
 
-    expect promised(ids[0]) == 26 * (72 + 70) * 36
-    expect promised(early) == 0 and obstacles(early) == ["store_closed"]
+    expect report_of(ids[0]).promised == 26 * (72 + 70) * 36
+    expect report_of(early).promised == 0 and report_of(early).obstacles() == ["store_closed"]
 
     // They're all rivals, so the breaks leave room for three clips.
-    expect poll(shop.screen).seconds_of("campaign") == 45
+    expect next_loop(shop.screen).seconds_of("campaign") == 45
   })
 }
