@@ -60,6 +60,15 @@ test "a new admin removes the old one for good, and what they set up stays" with
   with_server(replace_admin)
 }
 
+test "a restart with only a new password leaves the old one in force" with scenarios {
+  with_server(() => {
+    start(["ADMIN_NAME=admin", "ADMIN_PASSWORD=another password"])
+    refusal = anonymous().post("/login", `{"name":"admin","password":"another password"}`)
+    expect refusal.status() == 401 and refusal.text_at("error") == "bad_password"
+    expect try_log_in("admin").status() == 200
+  })
+}
+
 // Adds the admin in OLD_ADMIN as releases did before admins could be removed, and then serves.
 fn main_with_old_admin() -> u8 {
   with saved_state.Store = (database.open() catch _ { return 1 }) {

@@ -1,7 +1,7 @@
 import server/scenarios { day, hour, wait }
 import ./scenes {
-  add_advertiser, add_screen, add_store, Booking, confirm_files, manager, marketer, object,
-  put_last_day, with_server,
+  add_advertiser, add_screen, add_store, Booking, booking_in, confirm_files, log_in, manager,
+  marketer, new_shop, object, put_last_day, with_server,
 }
 
 test "a marketer books a campaign and stops it, and a manager can't" with scenarios {
@@ -19,6 +19,30 @@ test "a marketer books a campaign and stops it, and a manager can't" with scenar
     stopped_at = mia.post("/campaigns/{id}/stop", "").text_at("stopped_at")
     wait(hour)
     expect mia.post("/campaigns/{id}/stop", "").text_at("stopped_at") == stopped_at
+  })
+}
+
+test "campaigns are listed in pages of up to 500, each once, even if it's stopped" with scenarios {
+  with_server(() => {
+    (shop, admin) = (new_shop(none), log_in("admin"))
+    ids = [shop.a] + List.filled_by(4, _ => booking_in(shop.store).book(admin))
+    expect admin.post("/campaigns/{ids[1]}/stop", "").status() == 200
+
+    var listed = List<Text>(), from = ""
+    for size in [2, 2, 1] {
+      page = admin.get("/campaigns?limit=2&from={from}")
+      expect page.int_at("items.size") == size
+      listed += List.filled_by(size, at => page.text_at("items.{at}.id"))
+      if listed.size < 5 {
+        from = page.text_at("next")
+      } else {
+        expect page.json_at("next") == "null"
+      }
+    }
+
+    expect listed.sorted() == ids.sorted()
+    expect [500, 0, 501].map(limit => admin.get("/campaigns?limit={limit}").status())
+      == [200, 400, 400]
   })
 }
 

@@ -1,7 +1,7 @@
 import server/scenarios { day, hour, wait }
 import ./scenes {
   add_advertiser, add_screen, add_store, Booking, confirm_files, created, hash, log_in, manager,
-  march, next_loop, notice_body, object, play, report_plays, wait_until, with_server,
+  march, new_shop, next_loop, notice_body, object, play, report_plays, wait_until, with_server,
 }
 
 test "a clip plays only while the screen has confirmed its file, and until it's stopped"
@@ -182,5 +182,14 @@ test "a loop waits only for rivals of what it follows, even if that campaign has
       _ = admin.post("/campaigns/{before}/stop", "")
       expect next_loop(screen, after: before).shown() == expected
     }
+  })
+}
+
+test "a retired screen has no loop to preview" with scenarios {
+  with_server(() => {
+    (shop, admin) = (new_shop(none), log_in("admin"))
+    expect admin.post("/screens/{shop.screen_id}/retire", "").status() == 200
+    refusal = admin.get("/screens/{shop.screen_id}/loop")
+    expect refusal.status() == 409 and refusal.text_at("error") == "retired"
   })
 }

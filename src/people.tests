@@ -34,3 +34,11 @@ test "a person replaces the password that the admin gave them" with scenarios {
     expect anonymous().post("/login", `{"name":"mia","password":"only mia knows"}`).status() == 200
   })
 }
+
+test "signing out ends that token, and no other" with scenarios {
+  with_server(() => {
+    (first, second) = (log_in("admin"), log_in("admin"))
+    expect first.post("/logout", "").status() == 204
+    expect first.get("/stores").status() == 401 and second.get("/stores").status() == 200
+  })
+}

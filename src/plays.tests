@@ -1,8 +1,13 @@
 import tasks
-import server/scenarios { hour, wait }
+import server/scenarios { hour, Reply, wait }
 import ./scenes {
-  add_advertiser, add_screen, add_store, Booking, log_in, play, receipts, report_of, report_plays,
-  wait_until, with_server,
+  add_advertiser, add_screen, add_store, Booking, log_in, new_shop, object, play, receipts,
+  report_of, report_plays, wait_until, with_server,
+}
+
+fn refused_field(reply: Reply) -> Text {
+  expect reply.status() == 400
+  reply.text_at("field")
 }
 
 test "no second is counted twice, even for two campaigns" with scenarios {
@@ -41,6 +46,34 @@ test "only time that was booked counts, and a bad play doesn't spoil the rest" w
     ] {
       expect receipts(report_plays(screen, [sent])) == [(outcome, seconds)]
     }
+  })
+}
+
+test "a report has up to 1,000 plays" with scenarios {
+  with_server(() => {
+    shop = new_shop(none)
+    wait(2 * hour)
+    whole = play(shop.a, "10:00:00", 15)
+    expect refused_field(report_plays(shop.screen, List.filled(1_001, whole))) == "plays"
+    expect report_of(shop.a).delivered == 0
+
+    reply = report_plays(shop.screen, List.filled(1_000, whole))
+    expect reply.status() == 200
+    expect receipts(reply)[0] == ("counted", 15)
+    expect receipts(reply)[1..] == List.filled(999, (Text("already_reported"), 0))
+    expect report_of(shop.a).delivered == 15
+  })
+}
+
+test "one play of no seconds, or of a fraction, gets its whole report refused" with scenarios {
+  with_server(() => {
+    shop = new_shop(none)
+    wait(2 * hour)
+    seconds = each("0", "14.5")
+    odd = object("'campaign':'{shop.a}','started_at':'2027-03-01T10:01:00Z','seconds':{seconds}")
+    reply = report_plays(shop.screen, [play(shop.a, "10:00:00", 15), odd])
+    expect refused_field(reply) == "plays[1].seconds"
+    expect report_of(shop.a).delivered == 0
   })
 }
 

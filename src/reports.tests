@@ -1,8 +1,9 @@
 import tasks
 import server/scenarios { day, hour, kill, start, TestClient, wait }
 import ./scenes {
-  add_advertiser, add_screen, add_store, Booking, confirm_files, created, log_in, manager,
-  next_loop, notice_body, play, play_from, report_of, report_plays, wait_until, with_server,
+  add_advertiser, add_screen, add_store, book, Booking, booking_in, confirm_files, created, log_in,
+  manager, next_loop, notice_body, play, play_from, report_of, report_plays, wait_until,
+  with_server,
 }
 
 test "a report adds up its screens, and one's extra plays don't hide another's shortfall"
@@ -55,6 +56,18 @@ test "a report says why a screen can't play the clip" with scenarios {
     confirm_files(screen, ["a"])
     expect not admin.get("/campaigns/{fits}/report").contains("obstacle")
     expect report_of(too_long, admin).obstacles() == ["loop_too_short"]
+  })
+}
+
+test "a campaign that's a month away is `not_downloaded`, although there's nothing to fetch yet"
+    with scenarios {
+  with_server(() => {
+    store = add_store("UTC")
+    (_, screen) = add_screen(store, 60)
+    id = book(Booking { ..booking_in(store), first_day: "2027-03-31", last_day: "2027-03-31" })
+    expect screen.get("/screen/files").int_at("fetch.size") == 0
+    report = report_of(id)
+    expect report.promised == 0 and report.obstacles() == ["not_downloaded"]
   })
 }
 
