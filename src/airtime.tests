@@ -1,5 +1,6 @@
 // Follows a screen with a loop of 60 seconds for hours, as it polls with `after` and reports every
 // pass. It's given a State and not a server, so that a test can afford hundreds of passes.
+// The helpers come first, and then the tests, in groups by the rule that they check.
 import time { Date }
 import ./lineup { Preceding }
 import ./media { File }
@@ -86,266 +87,52 @@ fn run(ads: [Ad], notices: [Seconds], passes: Int, start: Int = 0) -> Run {
   seen
 }
 
-// The order of turns starts afresh each hour, so it matters when in the hour the file comes.
-test "on a full screen, a file that's an hour late puts the others at most a little behind" {
-  ads = [
-    Ad { seconds: 30, percent: 10, late: 60 },
-    Ad { seconds: 15, percent: 75 },
-    Ad { seconds: 15, percent: 15 },
-  ]
+// From 09:00 to 17:00.
+fn working_day(ads: [Ad], notices: [Seconds]) -> Run { run(ads, notices, 480, start: 9 * 60) }
 
-  seen = run(ads, [], 240, start: each(0, 30))
-  expect seen.worst[1] <= 60 and seen.worst[2] <= 60
+// Follows a working day in which only the first campaign's file is late. Ties go by the order of
+// the campaigns' ids, so they're also tried the other way round.
+fn day_with_late_file(ads: [Ad]) -> Run {
+  if each(true, false) { return working_day(ads, []) }
+  seen = working_day(ads.reversed(), [])
+  Run { ..seen, worst: seen.worst.reversed(), short: seen.short.reversed() }
 }
 
-type Minute = Int where 0 <= it <= 59
-type Half = Int where 1 <= it <= 49
-
-// Any mix of these clips can fill a loop, so the screen has time for all of the shares.
-test "on any full screen, one's outage leaves the others at most a little behind" (
-  percents: [Half; 2],
-  is_long: [Bool; 3],
-  late: Minute,
-  start: Minute,
-  late_one: Half,
-) {
-  shares = [percents[0], percents[1], 100 - percents[0] - percents[1]]
-  ads = List.filled_by(3, at => Ad {
-    seconds: if is_long[at] { 30 } else { 15 },
-    percent: shares[at],
-    late: if at == late_one % 3 { late } else { 0 },
-  })
-
-  seen = run(ads, [], 120, start)
-  for at, ad in ads {
-    if ad.late == 0 { expect seen.worst[at] <= a_little(ads, []) }
-  }
-}
-
-test "on a full screen, an outage isn't passed on to another a play at a time" {
-  ads = [
-    Ad { seconds: 30, percent: 15, late: 14 },
-    Ad { seconds: 15, percent: 19 },
-    Ad { seconds: 30, percent: 66 },
-  ]
-
-  expect run(ads, [], 120, start: 9).worst[1..].all(seconds => seconds <= 60)
-}
-
-test "clips of 15 and 20 seconds share a full screen, in a loop each" {
-  ads = [Ad { seconds: 15, percent: 50 }, Ad { seconds: 20, percent: 50 }]
-  expect run(ads, [], 240).worst.all(seconds => seconds <= 40)
-}
-
+// Rule 8's limit. It's worked out apart from the planner's own, so that one slip can't change both.
 fn a_little(ads: [Ad], notices: [Seconds]) -> Int {
   2 * ((ads.map(ad => ad.seconds) + notices).max() else 0)
 }
-
-test "campaigns fall behind alike where a notice or rivals' breaks leave too little for them" {
-  rival = Ad { seconds: 15, percent: 50, is_rival: true }
-  expect run([rival, rival], [], 120).short == [900, 900]
-
-  ads = [Ad { seconds: 15, percent: 50 }, Ad { seconds: 15, percent: 35 }]
-  expect run(ads, [10], 180).short == [630, 450]
-}
-
-test "a shortfall is made up although its clip doesn't fit beside another's share" {
-  is_rival = each(false, true)
-  ads = [
-    Ad { seconds: 30, percent: 10, late: 60, is_rival },
-    Ad { seconds: 20, percent: 60, is_rival },
-  ]
-  seen = run(ads, [], 240, start: each(0, 30))
-  expect seen.short[0] <= 60 and seen.worst[1] <= 60
-}
-
-test "a short notice goes on appearing while a shortfall is made up" {
-  quarter = Ad { seconds: 15, percent: 25 }
-  seen = run([Ad { seconds: 30, percent: 10, late: 60 }, quarter, quarter], [10], 240)
-  expect seen.short[0] <= 60 and seen.worst[1] <= 60 and seen.worst[2] <= 60
-  expect seen.shown[0].count(pass => pass >= 60) >= 45
-}
-
-type Fifth = Int where 1 <= it <= 20
-type Clip = Int where 5 <= it <= 60
-type Third = Int where 1 <= it <= 35
 
 // A campaign whose share would be met if it had this part of the loops to itself, and filled them.
 fn needing(percent_of_loops: Int, seconds: Seconds) -> Ad {
   Ad { seconds, percent: max(percent_of_loops * (60 / seconds * seconds) / 60, 1) }
 }
 
-// The loops that the other doesn't need are enough for the late one, even at twice its usual plays.
-test "whatever the clips' lengths, spare loops make up an outage at little cost to another" (
-  late_one: (Fifth, Clip),
-  other: (Third, Clip),
-  late: Third,
-  start: Minute,
-) {
-  ads = [Ad { ..needing(late_one.0, late_one.1), late }, needing(other.0, other.1)]
-  seen = run(ads, [], 210, start)
-  expect seen.short[0] <= a_little(ads, []) and seen.worst[1] <= a_little(ads, [])
-}
-
-test "on a full screen, a campaign that's far behind still has its own share" {
-  ads = [
-    Ad { seconds: 30, percent: 10, late: 60 },
-    Ad { seconds: 15, percent: 75 },
-    Ad { seconds: 15, percent: 15 },
-  ]
-
-  expect run(ads, [], 240, start: each(0, 30)).short[0] <= 360
-}
-
-test "a campaign that's always part of a clip behind gets ahead, so that it can lend" {
-  seen = run([Ad { seconds: 20, percent: 15, late: 30 }, Ad { seconds: 15, percent: 65 }], [], 240)
-  expect seen.short[0] <= 40 and seen.worst[1] <= 40
-}
-
-test "a short notice sits out loops so that two long clips get their shares" {
-  ad = Ad { seconds: 30, percent: 35 }
-  seen = run([ad, ad], [10], 240)
-  expect seen.short.all(seconds => seconds <= 120) and seen.shown[0].size >= 60
-}
-
-test "a short notice is in every loop if the campaigns don't need its time, or book over 75%" {
-  quarter = Ad { seconds: 15, percent: 25 }
-  seen = run([quarter, quarter], [10], 60)
-  expect seen.worst == [0, 0] and seen.short == [0, 0] and seen.shown[0].size == 60
-
-  for percents in [[50, 50], [38, 38], [10, 10]] {
-    expect run(percents.map(percent => Ad { seconds: 30, percent }), [10], 60).shown[0].size == 60
-  }
-}
-
-type Brief = Int where 1 <= it <= 15
-
-test "if three loops in four can meet the shares, they do, and a short notice has the fourth" (
-  clips: [(Third, Clip); 2],
-  notice: Brief,
-  start: Minute,
-) {
-  ads = clips.map(((loops, seconds)) => needing(loops, seconds))
-  seen = run(ads, [notice], 120, start: 4 * start)
-  longest = a_little(ads, [notice]) / 2
-  expect seen.worst.all(seconds => seconds <= 3 * longest) and seen.shown[0].size >= 30
-}
-
-test "at exactly 75%, a clip that fills the loop has its share and a notice has the rest" {
-  seen = run([Ad { seconds: 60, percent: 75 }], [10], 120)
-  expect seen.short == [0] and seen.shown[0].size == 30
-}
-
-test "a long notice gets turns, although the shares never leave room for it in one loop" {
-  seen = run([Ad { seconds: 15, percent: 25 }, Ad { seconds: 15, percent: 50 }], [20], 180)
-  expect seen.shown[0].size >= 30 and seen.worst.all(seconds => seconds <= 40)
-}
-
-test "a short notice takes turns with a long one" {
-  seen = run([Ad { seconds: 30, percent: 50 }], [15, 20], 180)
-  expect seen.shown.all(passes => passes.size >= 30) and seen.worst[0] <= 60
-}
-
-test "on a full screen, a long notice puts nobody more than a little behind" {
-  half = Ad { seconds: 15, percent: 50 }
-  expect run([half, half], [20], 180).worst.all(seconds => seconds <= 40)
-  expect run([half, half], [10], 180).shown[0].size == 180
-}
-
-type Long = Int where 16 <= it <= 60
-type Part = Int where 1 <= it <= 30
-
-test "whatever its length, a long notice has some of the spare loops, at little cost to anyone" (
-  clips: [(Part, Clip); 2],
-  notice: Long,
-  start: Minute,
-) {
-  ads = clips.map(((loops, seconds)) => needing(loops, seconds))
-  seen = run(ads, [notice], 120, start)
-  expect seen.shown[0].size >= 12 and seen.worst.all(seconds => seconds <= a_little(ads, [notice]))
-}
-
-test "a long notice waits until a shortfall has been made up" {
-  ads = [Ad { seconds: 30, percent: 25, late: 20 }, Ad { seconds: 15, percent: 50 }]
-  seen = run(ads, [40], 120)
-  expect not seen.shown[0].any(pass => 20 <= pass < 38) and seen.shown[0].any(pass => pass > 60)
-}
-
-test "a notice that's longer than the loop never plays, and costs nobody anything" {
-  seen = run([Ad { seconds: 15, percent: 50 }], [61, 40], 60)
-  expect seen.shown[0].is_empty() and seen.shown[1].size >= 10 and seen.worst[0] <= 40
-}
-
-// From 09:00 to 17:00.
-fn working_day(ads: [Ad], notices: [Seconds]) -> Run { run(ads, notices, 480, start: 9 * 60) }
-
-test "a small share stays on the air among clips of 15 and 20 seconds" {
-  ads = [
-    Ad { seconds: 15, percent: 30 },
-    Ad { seconds: 15, percent: 15 },
-    Ad { seconds: 20, percent: 40 },
-    Ad { seconds: 20, percent: 5 },
-  ]
-
-  expect working_day(ads, []).worst.all(seconds => seconds <= 80)
-}
-
-test "clips of 15 and 20 seconds get shares that only fit in separate loops" {
-  ads = [Ad { seconds: 15, percent: 50 }, Ad { seconds: 20, percent: 40 }]
-  expect working_day(ads, []).worst.all(seconds => seconds <= 80)
-}
-
-test "a long notice leaves a rival with a gap at most a little behind, and still has turns" {
-  ads = [
-    Ad { seconds: 30, percent: 40, is_rival: true },
-    Ad { seconds: 30, percent: 25, is_rival: true, gap: 30 },
-  ]
-
-  seen = working_day(ads, [30])
-  expect seen.worst.all(seconds => seconds <= 60) and seen.shown[0].size >= 120
-}
-
-test "a short notice sits out loops so that two rivals get their shares" {
-  rival = Ad { seconds: 30, percent: 35, is_rival: true }
-  seen = working_day([rival, rival], [10])
-  expect seen.worst.all(seconds => seconds <= 120) and seen.shown[0].size >= 120
-}
-
-// Ties go by the order of the campaigns' ids, so each order is tried.
-test "from when its file comes, one of three rivals has its share, and so do the others" {
-  late = Ad { seconds: 20, percent: 20, is_rival: true, late: each(60, 90) }
-  var ads: List<Ad> = [
-    Ad { seconds: 15, percent: 25, is_rival: true },
-    Ad { seconds: 30, percent: 40, is_rival: true },
-  ]
-
-  if each(false, true) { ads.reverse() }
-  ads.insert(each(0..3), late)
-  for at, worst in working_day(ads, []).worst { expect worst <= 12 * ads[at].late + 60 }
-}
-
-test "a rival that's pushed just past a little behind isn't taken for one that had an outage" {
-  rival = Ad { seconds: 15, percent: 33, is_rival: true }
-  seen = run([Ad { ..rival, late: 40 }, rival], [], 180, start: 46)
-  expect seen.worst[1] <= a_little([rival], []) + 7 and seen.short.all(seconds => seconds <= 30)
-}
-
-test "where the shares can't fit, one campaign may bear the whole loss" {
-  rival = Ad { seconds: 30, percent: 50, is_rival: true }
-  expect run([rival, rival], [], 240).short == [30, 3_570]
-}
-
-table Length | seconds: Seconds {
-  ten        | 10
-  fifteen    | 15
-  twenty     | 20
-  thirty     | 30
-}
-
+// What the tests draw. Each range is one in which its tests' expectations should hold.
+type Minutes0To59 = Int where 0 <= it <= 59
+type Minutes1To20 = Int where 1 <= it <= 20
+type Minutes1To35 = Int where 1 <= it <= 35
+type Percent1To20 = Int where 1 <= it <= 20
+type Percent1To30 = Int where 1 <= it <= 30
+type Percent1To35 = Int where 1 <= it <= 35
+type Percent1To49 = Int where 1 <= it <= 49
+type Percent5To25 = Int where 5 <= it <= 25
+type Percent15To30 = Int where 15 <= it <= 30
+type Seconds5To60 = Int where 5 <= it <= 60
+type ShortNotice = Int where 1 <= it <= 15
+type LongNotice = Int where 16 <= it <= 60
+type OneOfThree = Int where 0 <= it <= 2
 type Plays = Int where 0 <= it <= 5
 
+table CommonClip | seconds: Seconds {
+  ten            | 10
+  fifteen        | 15
+  twenty         | 20
+  thirty         | 30
+}
+
 // A loop for two campaigns. The first has up to `plays`, and the second has the room that's left.
-data Pair { lengths: [Length; 2], plays: Plays }
+data Pair { lengths: [CommonClip; 2], plays: Plays }
 
 // Books 90% of what the two would play in `room` seconds of every other loop.
 fn Pair.ads(self, room: Int, is_rival: Bool) -> List<Ad> {
@@ -361,11 +148,34 @@ fn Pair.ads(self, room: Int, is_rival: Bool) -> List<Ad> {
   ads
 }
 
+// Shares that fit are met, although taking turns would waste time (rule 13).
+
+test "clips of 15 and 20 seconds share a full screen, in a loop each" {
+  ads = [Ad { seconds: 15, percent: 50 }, Ad { seconds: 20, percent: 50 }]
+  expect run(ads, [], 240).worst.all(seconds => seconds <= 40)
+}
+
+test "clips of 15 and 20 seconds get shares that only fit in separate loops" {
+  ads = [Ad { seconds: 15, percent: 50 }, Ad { seconds: 20, percent: 40 }]
+  expect working_day(ads, []).worst.all(seconds => seconds <= 80)
+}
+
+test "a small share stays on the air among clips of 15 and 20 seconds" {
+  ads = [
+    Ad { seconds: 15, percent: 30 },
+    Ad { seconds: 15, percent: 15 },
+    Ad { seconds: 20, percent: 40 },
+    Ad { seconds: 20, percent: 5 },
+  ]
+
+  expect working_day(ads, []).worst.all(seconds => seconds <= 80)
+}
+
 test "if two loops in turn would meet the shares, no shortfall grows, whatever else there is" (
   pairs: [Pair; 2],
-  notice: Clip?,
-  late: Minute,
-  start: Minute,
+  notice: Seconds5To60?,
+  late: Minutes0To59,
+  start: Minutes0To59,
 ) {
   notices: List<Seconds> = if notice is some(seconds) { [seconds] } else { [] }
   room = 60 - notices.filter(seconds => seconds <= 15).sum(seconds => seconds)
@@ -378,12 +188,48 @@ test "if two loops in turn would meet the shares, no shortfall grows, whatever e
   }
 }
 
-// Follows a working day in which only the first campaign's file is late. Ties go by the order of
-// the campaigns' ids, so they're also tried the other way round.
-fn day_with_late_file(ads: [Ad]) -> Run {
-  if each(true, false) { return working_day(ads, []) }
-  seen = working_day(ads.reversed(), [])
-  Run { ..seen, worst: seen.worst.reversed(), short: seen.short.reversed() }
+// Where the shares can't fit, somebody bears the loss.
+
+test "campaigns fall behind alike where a notice or rivals' breaks leave too little for them" {
+  rival = Ad { seconds: 15, percent: 50, is_rival: true }
+  expect run([rival, rival], [], 120).short == [900, 900]
+
+  ads = [Ad { seconds: 15, percent: 50 }, Ad { seconds: 15, percent: 35 }]
+  expect run(ads, [10], 180).short == [630, 450]
+}
+
+test "where the shares can't fit, one campaign may bear the whole loss" {
+  rival = Ad { seconds: 30, percent: 50, is_rival: true }
+  expect run([rival, rival], [], 240).short == [30, 3_570]
+}
+
+// An outage is made up from spare time (rule 6).
+
+test "a shortfall is made up although its clip doesn't fit beside another's share" {
+  is_rival = each(false, true)
+  ads = [
+    Ad { seconds: 30, percent: 10, late: 60, is_rival },
+    Ad { seconds: 20, percent: 60, is_rival },
+  ]
+  seen = run(ads, [], 240, start: each(0, 30))
+  expect seen.short[0] <= 60 and seen.worst[1] <= 60
+}
+
+test "a campaign that's always part of a clip behind gets ahead, so that it can lend" {
+  seen = run([Ad { seconds: 20, percent: 15, late: 30 }, Ad { seconds: 15, percent: 65 }], [], 240)
+  expect seen.short[0] <= 40 and seen.worst[1] <= 40
+}
+
+// The loops that the other doesn't need are enough for the late one, even at twice its usual plays.
+test "whatever the clips' lengths, spare loops make up an outage at little cost to another" (
+  late_one: (Percent1To20, Seconds5To60),
+  other: (Percent1To35, Seconds5To60),
+  late: Minutes1To35,
+  start: Minutes0To59,
+) {
+  ads = [Ad { ..needing(late_one.0, late_one.1), late }, needing(other.0, other.1)]
+  seen = run(ads, [], 210, start)
+  expect seen.short[0] <= a_little(ads, []) and seen.worst[1] <= a_little(ads, [])
 }
 
 test "a large share is made up in full, and leaves the other at most a little behind" {
@@ -401,13 +247,84 @@ test "a large share is made up in full, and leaves the other at most a little be
   expect seen.worst[1] <= 60 and seen.short[0] <= 60
 }
 
-test "the last of a make-up waits until a rival can afford it" {
+// A late campaign has its share from when its file comes (rule 13).
+
+test "on a full screen, a campaign that's far behind still has its own share" {
+  ads = [
+    Ad { seconds: 30, percent: 10, late: 60 },
+    Ad { seconds: 15, percent: 75 },
+    Ad { seconds: 15, percent: 15 },
+  ]
+
+  expect run(ads, [], 240, start: each(0, 30)).short[0] <= 360
+}
+
+// Ties go by the order of the campaigns' ids, so each order is tried.
+test "from when its file comes, one of three rivals has its share, and so do the others" {
+  late = Ad { seconds: 20, percent: 20, is_rival: true, late: each(60, 90) }
+  var ads: List<Ad> = [
+    Ad { seconds: 15, percent: 25, is_rival: true },
+    Ad { seconds: 30, percent: 40, is_rival: true },
+  ]
+
+  if each(false, true) { ads.reverse() }
+  ads.insert(each(0..3), late)
+  for at, worst in working_day(ads, []).worst { expect worst <= 12 * ads[at].late + 60 }
+}
+
+test "beside a rival that has to fill whole loops too, a late campaign doesn't go on losing" {
+  (late_one, other) = each((45, 33), (40, 40))
   seen = day_with_late_file([
-    Ad { seconds: 15, percent: 33, late: 20, is_rival: true },
-    Ad { seconds: 30, percent: 53, is_rival: true },
+    Ad { seconds: 30, percent: late_one, late: 20, is_rival: true },
+    Ad { seconds: 30, percent: other, is_rival: true },
   ])
 
-  expect seen.worst[1] <= 60 and seen.worst[0] <= 456
+  expect seen.worst[1] <= 60 and seen.worst[0] <= 12 * late_one + 60
+}
+
+// Make-up leaves the others at most a little behind (rule 8).
+
+// The order of turns starts afresh each hour, so it matters when in the hour the file comes.
+test "on a full screen, a file that's an hour late puts the others at most a little behind" {
+  ads = [
+    Ad { seconds: 30, percent: 10, late: 60 },
+    Ad { seconds: 15, percent: 75 },
+    Ad { seconds: 15, percent: 15 },
+  ]
+
+  seen = run(ads, [], 240, start: each(0, 30))
+  expect seen.worst[1] <= 60 and seen.worst[2] <= 60
+}
+
+test "on a full screen, an outage isn't passed on to another a play at a time" {
+  ads = [
+    Ad { seconds: 30, percent: 15, late: 14 },
+    Ad { seconds: 15, percent: 19 },
+    Ad { seconds: 30, percent: 66 },
+  ]
+
+  expect run(ads, [], 120, start: 9).worst[1..].all(seconds => seconds <= 60)
+}
+
+// Any mix of these clips can fill a loop, so the screen has time for all of the shares.
+test "on any full screen, one's outage leaves the others at most a little behind" (
+  percents: [Percent1To49; 2],
+  is_long: [Bool; 3],
+  late: Minutes0To59,
+  start: Minutes0To59,
+  late_one: OneOfThree,
+) {
+  shares = [percents[0], percents[1], 100 - percents[0] - percents[1]]
+  ads = List.filled_by(3, at => Ad {
+    seconds: if is_long[at] { 30 } else { 15 },
+    percent: shares[at],
+    late: if at == late_one { late } else { 0 },
+  })
+
+  seen = run(ads, [], 120, start)
+  for at, ad in ads {
+    if ad.late == 0 { expect seen.worst[at] <= a_little(ads, []) }
+  }
 }
 
 test "on a screen that's 97% booked, make-up leaves the others at most a little behind" {
@@ -420,16 +337,28 @@ test "on a screen that's 97% booked, make-up leaves the others at most a little 
   expect seen.worst[1] <= 60 and seen.worst[2] <= 60 and seen.worst[0] <= 390
 }
 
-type Quarter = Int where 5 <= it <= 25
-type Spare = Int where 15 <= it <= 30
+test "a rival that's pushed just past a little behind isn't taken for one that had an outage" {
+  rival = Ad { seconds: 15, percent: 33, is_rival: true }
+  seen = run([Ad { ..rival, late: 40 }, rival], [], 180, start: 46)
+  expect seen.worst[1] <= a_little([rival], []) + 7 and seen.short.all(seconds => seconds <= 30)
+}
+
+test "the last of a make-up waits until a rival can afford it" {
+  seen = day_with_late_file([
+    Ad { seconds: 15, percent: 33, late: 20, is_rival: true },
+    Ad { seconds: 30, percent: 53, is_rival: true },
+  ])
+
+  expect seen.worst[1] <= 60 and seen.worst[0] <= 456
+}
 
 // The late one has all that's booked and isn't the others'. Rivals have 15% more for their breaks.
 test "however large the late one's share, its make-up leaves the others at most a little behind" (
-  first: (Length, Quarter),
-  second: (Length, Quarter)?,
-  spare: Spare,
-  late: Fifth,
-  start: Minute,
+  first: (CommonClip, Percent5To25),
+  second: (CommonClip, Percent5To25)?,
+  spare: Percent15To30,
+  late: Minutes1To20,
+  start: Minutes0To59,
 ) {
   is_rival = each(false, true)
   var others: List<Ad> = [Ad { seconds: first.0.seconds, percent: first.1, is_rival }]
@@ -438,18 +367,104 @@ test "however large the late one's share, its make-up leaves the others at most 
   }
 
   percent = (if is_rival { 85 } else { 100 }) - spare - others.sum(ad => ad.percent)
-  ads = [Ad { seconds: each(Length.all).seconds, percent, late, is_rival }] + others
+  ads = [Ad { seconds: each(CommonClip.all).seconds, percent, late, is_rival }] + others
   seen = run(ads, [], 150, start)
   expect seen.worst[1..].all(seconds => seconds <= a_little(ads, []))
   expect seen.worst[0] <= 60 * late * percent / 100 + a_little(ads, [])
 }
 
-test "beside a rival that has to fill whole loops too, a late campaign doesn't go on losing" {
-  (late_one, other) = each((45, 33), (40, 40))
-  seen = day_with_late_file([
-    Ad { seconds: 30, percent: late_one, late: 20, is_rival: true },
-    Ad { seconds: 30, percent: other, is_rival: true },
-  ])
+// A short notice takes up to a quarter of the loop, and has at least one loop in four.
 
-  expect seen.worst[1] <= 60 and seen.worst[0] <= 12 * late_one + 60
+test "a short notice is in every loop if the campaigns don't need its time, or book over 75%" {
+  quarter = Ad { seconds: 15, percent: 25 }
+  seen = run([quarter, quarter], [10], 60)
+  expect seen.worst == [0, 0] and seen.short == [0, 0] and seen.shown[0].size == 60
+
+  for percents in [[50, 50], [38, 38], [10, 10]] {
+    expect run(percents.map(percent => Ad { seconds: 30, percent }), [10], 60).shown[0].size == 60
+  }
+}
+
+test "a short notice sits out loops so that two long clips get their shares" {
+  ad = Ad { seconds: 30, percent: 35 }
+  seen = run([ad, ad], [10], 240)
+  expect seen.short.all(seconds => seconds <= 120) and seen.shown[0].size >= 60
+}
+
+test "a short notice sits out loops so that two rivals get their shares" {
+  rival = Ad { seconds: 30, percent: 35, is_rival: true }
+  seen = working_day([rival, rival], [10])
+  expect seen.worst.all(seconds => seconds <= 120) and seen.shown[0].size >= 120
+}
+
+test "at exactly 75%, a clip that fills the loop has its share and a notice has the rest" {
+  seen = run([Ad { seconds: 60, percent: 75 }], [10], 120)
+  expect seen.short == [0] and seen.shown[0].size == 30
+}
+
+test "if three loops in four can meet the shares, they do, and a short notice has the fourth" (
+  clips: [(Percent1To35, Seconds5To60); 2],
+  notice: ShortNotice,
+  start: Minutes0To59,
+) {
+  ads = clips.map(((loops, seconds)) => needing(loops, seconds))
+  seen = run(ads, [notice], 120, start: 4 * start)
+  longest = a_little(ads, [notice]) / 2
+  expect seen.worst.all(seconds => seconds <= 3 * longest) and seen.shown[0].size >= 30
+}
+
+test "a short notice goes on appearing while a shortfall is made up" {
+  quarter = Ad { seconds: 15, percent: 25 }
+  seen = run([Ad { seconds: 30, percent: 10, late: 60 }, quarter, quarter], [10], 240)
+  expect seen.short[0] <= 60 and seen.worst[1] <= 60 and seen.worst[2] <= 60
+  expect seen.shown[0].count(pass => pass >= 60) >= 45
+}
+
+// A long notice borrows its time (rules 6 and 8).
+
+test "a long notice gets turns, although the shares never leave room for it in one loop" {
+  seen = run([Ad { seconds: 15, percent: 25 }, Ad { seconds: 15, percent: 50 }], [20], 180)
+  expect seen.shown[0].size >= 30 and seen.worst.all(seconds => seconds <= 40)
+}
+
+test "a short notice takes turns with a long one" {
+  seen = run([Ad { seconds: 30, percent: 50 }], [15, 20], 180)
+  expect seen.shown.all(passes => passes.size >= 30) and seen.worst[0] <= 60
+}
+
+test "a long notice waits until a shortfall has been made up" {
+  ads = [Ad { seconds: 30, percent: 25, late: 20 }, Ad { seconds: 15, percent: 50 }]
+  seen = run(ads, [40], 120)
+  expect not seen.shown[0].any(pass => 20 <= pass < 38) and seen.shown[0].any(pass => pass > 60)
+}
+
+test "on a full screen, a long notice puts nobody more than a little behind" {
+  half = Ad { seconds: 15, percent: 50 }
+  expect run([half, half], [20], 180).worst.all(seconds => seconds <= 40)
+  expect run([half, half], [10], 180).shown[0].size == 180
+}
+
+test "a long notice leaves a rival with a gap at most a little behind, and still has turns" {
+  ads = [
+    Ad { seconds: 30, percent: 40, is_rival: true },
+    Ad { seconds: 30, percent: 25, is_rival: true, gap: 30 },
+  ]
+
+  seen = working_day(ads, [30])
+  expect seen.worst.all(seconds => seconds <= 60) and seen.shown[0].size >= 120
+}
+
+test "a notice that's longer than the loop never plays, and costs nobody anything" {
+  seen = run([Ad { seconds: 15, percent: 50 }], [61, 40], 60)
+  expect seen.shown[0].is_empty() and seen.shown[1].size >= 10 and seen.worst[0] <= 40
+}
+
+test "whatever its length, a long notice has some of the spare loops, at little cost to anyone" (
+  clips: [(Percent1To30, Seconds5To60); 2],
+  notice: LongNotice,
+  start: Minutes0To59,
+) {
+  ads = clips.map(((loops, seconds)) => needing(loops, seconds))
+  seen = run(ads, [notice], 120, start)
+  expect seen.shown[0].size >= 12 and seen.worst.all(seconds => seconds <= a_little(ads, [notice]))
 }
