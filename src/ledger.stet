@@ -6,7 +6,35 @@ import zone { Zone }
 import ./opening { HoursChange, Opening }
 import ./planner { whole_share }
 import ./schedule { Schedule }
-import ./state { Campaign, Screen }
+import ./state { Campaign, Screen, State }
+
+// A screen, with the opening hours and the time zone that it keeps to. Only this module can make
+// one, so they're always that screen's own.
+pub type Venue {
+  pub readonly screen: read Screen,
+  pub readonly opening: Opening,
+  pub readonly local_zone: Zone,
+}
+
+pub fn Venue.new(state: State, screen: Screen) -> Venue {
+  from screen
+  claim result.screen == screen
+  claim identical(result.opening, state.opening_for(screen))
+  claim identical(result.local_zone, state.zone_of(screen.store))
+
+  Venue { screen, opening: state.opening_for(screen), local_zone: state.zone_of(screen.store) }
+}
+
+// Visits each of a store's screens, with its id.
+pub fn each_venue(state: State, store_id: Str, visit: fn(Str, Venue)) {
+  // Loading a zone parses it, so one is handed on from screen to screen.
+  var local_zone = state.zone_of(store_id)
+  for (id, screen) in state.screens.all_with_key(it => it.store, store_id).to_list() {
+    venue = Venue { screen, opening: state.opening_for(screen), local_zone }
+    visit(id, venue)
+    local_zone = take venue.local_zone
+  }
+}
 
 // Whether a second is in a campaign's dates and hours, by the last day that it had in that second.
 spec fn is_scheduled(campaign: Campaign, local_zone: Zone, instant: Int) -> Bool {
@@ -19,141 +47,105 @@ spec fn is_scheduled(campaign: Campaign, local_zone: Zone, instant: Int) -> Bool
 
 // Whether a campaign is due on a screen in this second. Nothing is due before it was booked or the
 // screen was added, or after either was ended, or while the store is closed.
-pub spec fn is_due(
-  campaign: Campaign,
-  screen: Screen,
-  opening: Opening,
-  local_zone: Zone,
-  instant: Int,
-) -> Bool {
-  campaign.terms.covers(screen.store)
-    and is_scheduled(campaign, local_zone, instant)
-    and opening.is_open(local_zone, instant)
+pub spec fn is_due(campaign: Campaign, venue: Venue, instant: Int) -> Bool {
+  campaign.terms.covers(venue.screen.store)
+    and is_scheduled(campaign, venue.local_zone, instant)
+    and venue.opening.is_open(venue.local_zone, instant)
     and campaign.booked_at.seconds() <= instant
-    and screen.added_at.seconds() <= instant
+    and venue.screen.added_at.seconds() <= instant
     and if campaign.stopped_at is some(stopped) { instant < stopped.seconds() }
-    and if screen.retired_at is some(retired) { instant < retired.seconds() }
+    and if venue.screen.retired_at is some(retired) { instant < retired.seconds() }
 }
 
-pub spec fn seconds_due(
-  campaign: Campaign,
-  screen: Screen,
-  opening: Opening,
-  local_zone: Zone,
-  from: Int,
-  until: Int,
-) -> Int {
-  claim 0 <= result <= max(until - max(from, screen.added_at.seconds()), 0)
+pub spec fn seconds_due(campaign: Campaign, venue: Venue, from: Int, until: Int) -> Int {
+  claim 0 <= result <= max(until - max(from, venue.screen.added_at.seconds()), 0)
   decreases until - from
 
   if until <= from { return 0 }
-  seconds_due(campaign, screen, opening, local_zone, from, until - 1)
-    + if is_due(campaign, screen, opening, local_zone, until - 1) { 1 } else { 0 }
+  seconds_due(campaign, venue, from, until - 1)
+    + if is_due(campaign, venue, until - 1) { 1 } else { 0 }
 }
 
 // Counts the seconds between two instants in which the campaign was due on the screen.
-pub fn airtime(
-  campaign: Campaign,
-  screen: Screen,
-  opening: Opening,
-  local_zone: Zone,
-  from: Int,
-  until: Int,
-) -> Int {
-  claim result == seconds_due(campaign, screen, opening, local_zone, from, until)
+pub fn airtime(campaign: Campaign, venue: Venue, from: Int, until: Int) -> Int {
+  claim result == seconds_due(campaign, venue, from, until)
 
-  if not campaign.terms.covers(screen.store) { return 0 }
+  if not campaign.terms.covers(venue.screen.store) { return 0 }
 
-  start = max(from, max(campaign.booked_at, screen.added_at).seconds())
-  end = min(campaign.stopped_at?.seconds() else until, screen.retired_at?.seconds() else until)
-  proof due_is_scheduled_between(campaign, screen, opening, local_zone, from, until, start, end)
-  scheduled_airtime(campaign, opening, local_zone, start, min(end, until))
+  start = max(from, max(campaign.booked_at, venue.screen.added_at).seconds())
+  end = min(
+    campaign.stopped_at?.seconds() else until,
+    venue.screen.retired_at?.seconds() else until,
+  )
+  proof due_is_scheduled_between(campaign, venue, from, until, start, end)
+  scheduled_airtime(campaign, venue, start, min(end, until))
 }
 
 // Counts the open seconds in a campaign's dates and hours. Each of its last days has the time
 // until it was moved.
-fn scheduled_airtime(
-  campaign: Campaign,
-  opening: Opening,
-  local_zone: Zone,
-  from: Int,
-  until: Int,
-) -> Int {
-  claim result == seconds_scheduled(campaign, opening, local_zone, from, until)
+fn scheduled_airtime(campaign: Campaign, venue: Venue, from: Int, until: Int) -> Int {
+  claim result == seconds_scheduled(campaign, venue, from, until)
 
   current = campaign.terms.schedule
   var total = 0, at = from
   for number, move in campaign.moves {
     invariant from <= at <= max(from, until)
-      and total == seconds_scheduled(campaign, opening, local_zone, from, at)
+      and total == seconds_scheduled(campaign, venue, from, at)
     invariant at >= until or every done in 0..number { campaign.moves[done].at.seconds() <= at }
 
     end = min(move.at.seconds(), until)
     if end <= at { continue }
     earlier = current.ending_on(move.old_last_day) else panic("a first day never changes")
-    proof schedule_in_force_is_counted(campaign, opening, earlier, local_zone, from, at, end)
-    total += opening.airtime(earlier, local_zone, at, end)
+    proof schedule_in_force_is_counted(campaign, venue, earlier, from, at, end)
+    total += venue.opening.airtime(earlier, venue.local_zone, at, end)
     at = end
   }
 
-  proof schedule_in_force_is_counted(
-    campaign,
-    opening,
-    current,
-    local_zone,
-    from,
-    at,
-    max(at, until),
-  )
-  total + opening.airtime(current, local_zone, at, until)
+  proof schedule_in_force_is_counted(campaign, venue, current, from, at, max(at, until))
+  total + venue.opening.airtime(current, venue.local_zone, at, until)
 }
 
 // Stopping a campaign or retiring a screen doesn't change what was due before then.
 pub proof fn ending_keeps_the_past(
   campaign: Campaign,
-  screen: Screen,
-  opening: Opening,
-  local_zone: Zone,
+  venue: Venue,
   now: Moment,
   from: Int,
   until: Int,
 ) {
   require until <= now.seconds()
   claim if campaign.stopped_at is none {
-    seconds_due(Campaign { ..campaign, stopped_at: now }, screen, opening, local_zone, from, until)
-      == seconds_due(campaign, screen, opening, local_zone, from, until)
+    seconds_due(Campaign { ..campaign, stopped_at: now }, venue, from, until)
+      == seconds_due(campaign, venue, from, until)
   }
 
-  claim if screen.retired_at is none {
-    seconds_due(campaign, Screen { ..screen, retired_at: now }, opening, local_zone, from, until)
-      == seconds_due(campaign, screen, opening, local_zone, from, until)
+  claim if venue.screen.retired_at is none {
+    retired = Screen { ..venue.screen, retired_at: now }
+    seconds_due(campaign, Venue { ..venue, screen: retired }, from, until)
+      == seconds_due(campaign, venue, from, until)
   }
 
   decreases until - from
 
-  if from < until {
-    ending_keeps_the_past(campaign, screen, opening, local_zone, now, from, until - 1)
-  }
+  if from < until { ending_keeps_the_past(campaign, venue, now, from, until - 1) }
 }
 
 // Nor does saving new hours. A play is given only seconds that were due, so that covers it too.
 pub proof fn new_hours_keep_the_past(
   campaign: Campaign,
-  screen: Screen,
-  before: Opening,
+  venue: Venue,
   after: Opening,
   new: HoursChange,
-  local_zone: Zone,
   from: Int,
   until: Int,
 ) {
-  require identical(after.changes, before.changes + [new]), until <= new.since.seconds()
-  claim seconds_due(campaign, screen, after, local_zone, from, until)
-    == seconds_due(campaign, screen, before, local_zone, from, until)
+  require identical(after.changes, venue.opening.changes + [new]), until <= new.since.seconds()
+  claim seconds_due(campaign, Venue { ..venue, opening: after }, from, until)
+    == seconds_due(campaign, venue, from, until)
   decreases until - from
 
   if from < until {
-    new_hours_keep_the_past(campaign, screen, before, after, new, local_zone, from, until - 1)
+    new_hours_keep_the_past(campaign, venue, after, new, from, until - 1)
   }
 }
 
@@ -161,51 +153,33 @@ pub proof fn new_hours_keep_the_past(
 pub proof fn moving_keeps_the_past(
   before: Campaign,
   after: Campaign,
-  screen: Screen,
-  opening: Opening,
-  local_zone: Zone,
+  venue: Venue,
   now: Moment,
   from: Int,
   until: Int,
 ) {
   require after.is_moved_from(before, now), until <= now.seconds()
-  claim seconds_due(after, screen, opening, local_zone, from, until)
-    == seconds_due(before, screen, opening, local_zone, from, until)
+  claim seconds_due(after, venue, from, until) == seconds_due(before, venue, from, until)
   decreases until - from
 
   if from < until {
-    moving_keeps_the_past(before, after, screen, opening, local_zone, now, from, until - 1)
+    moving_keeps_the_past(before, after, venue, now, from, until - 1)
   }
 }
 
 // From its latest move on, a campaign is due just as if it had been booked with its new last day.
-pub proof fn new_day_applies_from_the_move(
-  campaign: Campaign,
-  screen: Screen,
-  opening: Opening,
-  local_zone: Zone,
-  instant: Int,
-) {
+pub proof fn new_day_applies_from_the_move(campaign: Campaign, venue: Venue, instant: Int) {
   require every move in campaign.moves { move.at.seconds() <= instant }
-  claim is_due(campaign, screen, opening, local_zone, instant)
-    == is_due(Campaign { ..campaign, moves: [] }, screen, opening, local_zone, instant)
+  claim is_due(campaign, venue, instant)
+    == is_due(Campaign { ..campaign, moves: [] }, venue, instant)
 }
 
 // `from` is 0 for all that has been promised.
-pub fn promised(
-  campaign: Campaign,
-  screen: Screen,
-  opening: Opening,
-  local_zone: Zone,
-  from: Int,
-  until: Int,
-) -> Size {
+pub fn promised(campaign: Campaign, venue: Venue, from: Int, until: Int) -> Size {
   claim result
-    == seconds_due(campaign, screen, opening, local_zone, from, until)
-      * campaign.terms.share_percent.units / 10_000
+    == seconds_due(campaign, venue, from, until) * campaign.terms.share_percent.units / 10_000
 
-  airtime(campaign, screen, opening, local_zone, from, until) * campaign.terms.share_percent.units
-    / whole_share
+  airtime(campaign, venue, from, until) * campaign.terms.share_percent.units / whole_share
 }
 
 pub fn hour_start(instant: Int) -> Int { instant - instant.floor_mod(3_600) }

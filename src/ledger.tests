@@ -60,5 +60,6 @@ test "each hour is promised by the last day that the campaign had in that hour" 
   }
 
   (start, end) = (moment(from).seconds(), moment(until).seconds())
-  expect promised(campaign, screen, Opening {}, local_zone, start, end) == expected
+  venue = Venue { screen, opening: Opening {}, local_zone }
+  expect promised(campaign, venue, start, end) == expected
 }

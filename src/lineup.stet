@@ -1,7 +1,7 @@
 // Gathers what the planner needs to know about one screen at one instant.
 import random
 import zone { Zone }
-import ./ledger
+import ./ledger { Venue }
 import ./opening { Opening }
 import ./planner { Candidate, Demand, Progress }
 import ./schedule { day_seconds, Schedule }
@@ -41,22 +41,15 @@ pub spec fn Preceding.last_ended(
 // A screen that can't reach the server goes on with its last loop, but for a day at most.
 const longest_offline = day_seconds
 
-data Poll {
-  screen_id: Str,
-  screen: read Screen,
-  opening: Opening,
-  local_zone: Zone,
-  now: Int,
-  preceding: read Preceding,
-}
+data Poll { screen_id: Str, venue: Venue, now: Int, preceding: read Preceding }
 
 // Notices keep to their own schedules, so that a closed shop can say when it opens.
 const ignoring_hours = Opening {}
 
 // Whether a clip of this length could be on air from start to end, anywhere in the new loop.
 spec fn Poll.has_time_for(self, when: Schedule, opening: Opening, seconds: Int) -> Bool {
-  any start in @now..=@now + @screen.loop_seconds - seconds {
-    opening.stays_on_air(when, @local_zone, start, start + seconds)
+  any start in @now..=@now + @venue.screen.loop_seconds - seconds {
+    opening.stays_on_air(when, @venue.local_zone, start, start + seconds)
   }
 }
 
@@ -66,16 +59,17 @@ fn Poll.time_for(self, when: Schedule, opening: Opening, seconds: Seconds) -> (G
   claim (result is not none) == @has_time_for(when, opening, seconds)
   claim if result is some((opens, lasts)) {
     0 <= lasts <= longest_offline
-      and opening.stays_on_air(when, @local_zone, @now + opens, @now + lasts)
+      and opening.stays_on_air(when, @venue.local_zone, @now + opens, @now + lasts)
       and (lasts == longest_offline
-        or not when.is_on_air(@local_zone, @now + lasts)
-        or not opening.is_open(@local_zone, @now + lasts))
-      and opens + seconds <= min(lasts, @screen.loop_seconds)
+        or not when.is_on_air(@venue.local_zone, @now + lasts)
+        or not opening.is_open(@venue.local_zone, @now + lasts))
+      and opens + seconds <= min(lasts, @venue.screen.loop_seconds)
   }
 
-  (start, end) = opening.longest_run(when, @local_zone, @now, @now + @screen.loop_seconds)
+  local_zone = @venue.local_zone
+  (start, end) = opening.longest_run(when, local_zone, @now, @now + @venue.screen.loop_seconds)
   if end - start < seconds { return none }
-  (Gap(start - @now), opening.on_air_until(when, @local_zone, start, @now + longest_offline) - @now)
+  (Gap(start - @now), opening.on_air_until(when, local_zone, start, @now + longest_offline) - @now)
 }
 
 pub spec fn has_saved_categories(state: State, brand: Brand) -> Bool {
@@ -92,7 +86,7 @@ fn brand_of(state: State, advertiser_id: Str) -> Brand {
 
 fn Poll.for_campaign(self, state: State, id: Str, campaign: Campaign) -> Candidate? {
   proved require state.campaigns.row(id) == some(campaign)
-  proved require campaign.stopped_at is none and campaign.terms.covers(@screen.store)
+  proved require campaign.stopped_at is none and campaign.terms.covers(@venue.screen.store)
   claim if result is some(candidate) {
     candidate.item.source is :campaign(source)
       and source == id
@@ -101,32 +95,19 @@ fn Poll.for_campaign(self, state: State, id: Str, campaign: Campaign) -> Candida
 
   // If there's time for its clip, it asks for what it's promised by the end of the new loop.
   claim (result is not none)
-    == @has_time_for(campaign.terms.schedule, @opening, campaign.terms.seconds)
+    == @has_time_for(campaign.terms.schedule, @venue.opening, campaign.terms.seconds)
   claim if result is some(candidate) {
-    due = ledger.seconds_due(
-      campaign,
-      @screen,
-      @opening,
-      @local_zone,
-      0,
-      @now + @screen.loop_seconds,
-    )
+    due = ledger.seconds_due(campaign, @venue, 0, @now + @venue.screen.loop_seconds)
     candidate.demand is some(asked)
       and asked.share == campaign.terms.share_percent.units
-      and asked.airtime == ledger.seconds_due(
-        campaign,
-        @screen,
-        @opening,
-        @local_zone,
-        @now,
-        @now + @screen.loop_seconds,
-      )
+      and asked.airtime
+        == ledger.seconds_due(campaign, @venue, @now, @now + @venue.screen.loop_seconds)
       and asked.total.promised == due * asked.share / 10_000
       and asked.total.delivered == (state.tallies.row((id, @screen_id))?.delivered else 0)
   }
 
   terms = campaign.terms
-  (opens, lasts) = try @time_for(terms.schedule, @opening, terms.seconds)
+  (opens, lasts) = try @time_for(terms.schedule, @venue.opening, terms.seconds)
 
   // The clip that's on the screen hasn't been reported yet, so its whole gap is still to come.
   tally = state.tally(id, @screen_id)
@@ -142,23 +123,16 @@ fn Poll.for_campaign(self, state: State, id: Str, campaign: Campaign) -> Candida
     lasts,
   }
 
-  end = @now + @screen.loop_seconds
+  end = @now + @venue.screen.loop_seconds
   demand = Demand {
     share: terms.share_percent.units,
-    airtime: ledger.airtime(campaign, @screen, @opening, @local_zone, @now, end),
+    airtime: ledger.airtime(campaign, @venue, @now, end),
     total: Progress {
-      promised: ledger.promised(campaign, @screen, @opening, @local_zone, 0, end),
+      promised: ledger.promised(campaign, @venue, 0, end),
       delivered: tally.delivered,
     },
     this_hour: Progress {
-      promised: ledger.promised(
-        campaign,
-        @screen,
-        @opening,
-        @local_zone,
-        ledger.hour_start(@now),
-        end,
-      ),
+      promised: ledger.promised(campaign, @venue, ledger.hour_start(@now), end),
       delivered: tally.in_hour_of(@now),
     },
   }
@@ -170,7 +144,7 @@ fn Poll.campaigns(self, state: State, now: Moment) -> List<Candidate> {
   claim every each in result { @is_as_saved(state, each.item) }
   claim has_each_campaign_once(result.map(each => each.item))
 
-  booked = state.campaigns_in(@screen.store, now)
+  booked = state.campaigns_in(@venue.screen.store, now)
   var candidates = List<Candidate>()
   for at, (id, campaign) in booked {
     invariant every each in candidates {
@@ -186,7 +160,7 @@ fn Poll.campaigns(self, state: State, now: Moment) -> List<Candidate> {
 }
 
 fn Poll.for_notice(self, state: State, id: Str, notice: Notice) -> Candidate? {
-  proved require state.notices.row((@screen.store, id)) == some(notice)
+  proved require state.notices.row((@venue.screen.store, id)) == some(notice)
   claim (result is not none) == @has_time_for(notice.schedule, ignoring_hours, notice.seconds)
   claim if result is some(candidate) {
     candidate.item.source is :notice(_, _) and @is_as_saved(state, candidate.item)
@@ -211,7 +185,7 @@ fn Poll.notices(self, state: State) -> List<Candidate> {
   }
 
   var notices = List<Candidate>()
-  for ((_, id), notice) in state.notices.all().under(@screen.store).to_list() {
+  for ((_, id), notice) in state.notices.all().under(@venue.screen.store).to_list() {
     if @for_notice(state, id, notice) is some(candidate) { notices.push(candidate) }
   }
 
@@ -223,7 +197,7 @@ fn Poll.notices(self, state: State) -> List<Candidate> {
 // Where notices and clips can't share a loop, the notices have one loop of every four instead.
 // Which one is by chance, since a fixed cycle could fall into step with a screen's polls.
 fn Poll.notices_give_way(self) -> Bool {
-  (number, cycle) = (@now.floor_div(@screen.loop_seconds), 100 / planner.notice_percent)
+  (number, cycle) = (@now.floor_div(@venue.screen.loop_seconds), 100 / planner.notice_percent)
 
   // The shuffle's seed would favor some notices.
   var rng = random.new(~u64.wrap(number.floor_div(cycle)))
@@ -342,7 +316,8 @@ pub spec fn is_as_saved(
 }
 
 spec fn Poll.is_as_saved(self, state: State, item: Item) -> Bool {
-  is_as_saved(state, @screen_id, @screen.store, @opening, @local_zone, @now, @preceding, item)
+  Venue { screen, opening, local_zone } = @venue
+  is_as_saved(state, @screen_id, screen.store, opening, local_zone, @now, @preceding, item)
 }
 
 pub fn next_loop(
@@ -382,15 +357,7 @@ pub fn next_loop(
   claim keeps_rivals_apart(result, [])
   claim if result.first()?.brand() is some(opener) { preceding.allows(state, opener.id) }
 
-  poll = Poll {
-    screen_id,
-    screen,
-    opening: state.opening_for(screen),
-    local_zone: state.zone_of(screen.store),
-    now: now.seconds(),
-    preceding,
-  }
-
+  poll = Poll { screen_id, venue: Venue(state, screen), now: now.seconds(), preceding }
   campaigns = poll.campaigns(state, now)
   follows = poll.follows(state, campaigns)
   candidates = campaigns + poll.notices(state)

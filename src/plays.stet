@@ -1,12 +1,10 @@
 // A screen reports what it has played. Only totals are kept, and how far the screen's reports have
 // reached. Time before that point is never counted again, so a report is safe to send twice.
 import json { Json }
-import zone { Zone }
 import server/http { Request, Response, SignedIn }
 import server/verbs { Verbs }
 import ./access
-import ./ledger
-import ./opening { Opening }
+import ./ledger { Venue }
 import ./state { clock_slack, database, Screen, State }
 import ./timeline { Seconds }
 
@@ -33,15 +31,7 @@ type Outcome =
 data Receipt { outcome: Outcome, counted_seconds: Int = 0 }
 data Receipts is Json { plays: List<Receipt> }
 
-fn count_play(
-  edit state: State,
-  screen_id: Str,
-  screen: Screen,
-  opening: Opening,
-  local_zone: Zone,
-  play: Play,
-  now: Moment,
-) -> Receipt {
+fn count_play(edit state: State, screen_id: Str, venue: Venue, play: Play, now: Moment) -> Receipt {
   spec key = (play.campaign, screen_id)
   spec ended = play.started_at.seconds() + play.seconds
   spec unreported = max(play.started_at.seconds(), (old state).reports_reach(screen_id))
@@ -51,7 +41,7 @@ fn count_play(
     == if (old state).campaigns.row(play.campaign) is some(booked)
         and play.seconds <= booked.terms.seconds
         and ended <= now.seconds() + 60 {
-          ledger.seconds_due(booked, screen, opening, local_zone, unreported, ended)
+          ledger.seconds_due(booked, venue, unreported, ended)
         } else {
           0
         }
@@ -83,7 +73,7 @@ fn count_play(
   if end > now.seconds() + clock_slack { return Receipt { outcome: :in_future } }
   if end <= reached { return Receipt { outcome: :already_reported } }
 
-  seconds = ledger.airtime(campaign, screen, opening, local_zone, max(start, reached), end)
+  seconds = ledger.airtime(campaign, venue, max(start, reached), end)
   if seconds == 0 { return Receipt { outcome: :off_schedule } }
 
   var tally = state.tally(play.campaign, screen_id)
@@ -130,13 +120,13 @@ fn count_plays(
 ) -> List<Receipt> {
   claim counts_only_new_time(old state, state, screen_id, screen, now)
 
-  (opening, local_zone) = (state.opening_for(screen), state.zone_of(screen.store))
+  venue = Venue(state, screen)
   var receipts = List<(Int, Receipt)>()
   for at in order {
     // Each play is counted only after the one before, so their seconds don't overlap.
     invariant counts_only_new_time(old state, state, screen_id, screen, now)
 
-    receipt = count_play(edit state, screen_id, screen, opening, local_zone, plays[at], now)
+    receipt = count_play(edit state, screen_id, venue, plays[at], now)
     receipts.push((at, receipt))
   }
 

@@ -1,13 +1,11 @@
 // The seconds that a campaign has been promised and delivered so far, in all and on each screen.
 import error
 import json { Json }
-import zone { Zone }
 import server/http { Request, SignedIn }
 import server/verbs { Verbs }
 import ./access
-import ./ledger
-import ./opening { Opening }
-import ./state { Campaign, database, Screen, State }
+import ./ledger { Venue }
+import ./state { Campaign, database, State }
 
 pub fn add_routes(edit router: http.Router<Text>) { router.read("GET /campaigns/:id/report", show) }
 
@@ -38,14 +36,15 @@ fn obstacle(
   state: State,
   campaign: Campaign,
   screen_id: Str,
-  screen: Screen,
-  opening: Opening,
-  local_zone: Zone,
+  venue: Venue,
   now: Moment,
 ) -> Obstacle? {
   terms = campaign.terms
-  if terms.seconds + terms.min_gap_seconds > screen.loop_seconds { return :loop_too_short }
-  if opening.shuts_out(terms.schedule, local_zone, now.seconds()) { return :store_closed }
+  if terms.seconds + terms.min_gap_seconds > venue.screen.loop_seconds { return :loop_too_short }
+  if venue.opening.shuts_out(terms.schedule, venue.local_zone, now.seconds()) {
+    return :store_closed
+  }
+
   if state.downloads.read(screen_id, files => files.has(terms.file.sha256)) == true {
     none
   } else {
@@ -58,26 +57,20 @@ fn screen_lines(state: State, id: Str, campaign: Campaign, now: Moment) -> List<
   var lines = List<ScreenLine>()
   for store in state.stores.all().keys() {
     if not campaign.terms.covers(store) { continue }
-    local_zone = state.zone_of(store)
-    for (screen_id, screen) in state.screens.all_with_key(it => it.store, store).to_list() {
-      opening = state.opening_for(screen)
-      promised = ledger.promised(campaign, screen, opening, local_zone, 0, now.seconds())
+    ledger.each_venue(state, store, (screen_id, venue) => {
+      promised = ledger.promised(campaign, venue, 0, now.seconds())
       delivered = state.tally(id, screen_id).delivered
-      may_play = is_unfinished and screen.retired_at is none
-      if promised == 0 and delivered == 0 and not may_play { continue }
+      may_play = is_unfinished and venue.screen.retired_at is none
+      if promised == 0 and delivered == 0 and not may_play { return }
       lines.push(ScreenLine {
         screen: screen_id,
         store,
         promised_seconds: promised,
         delivered_seconds: delivered,
         shortfall_seconds: max(promised - delivered, 0),
-        obstacle: if may_play {
-          obstacle(state, campaign, screen_id, screen, opening, local_zone, now)
-        } else {
-          none
-        },
+        obstacle: if may_play { obstacle(state, campaign, screen_id, venue, now) } else { none },
       })
-    }
+    })
   }
 
   lines
