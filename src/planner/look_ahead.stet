@@ -6,12 +6,6 @@ part of planner
 // With fewer, the end of a make-up would more often wait for good on a nearly full screen.
 const loops_ahead = 20
 
-// Whether it's a campaign that may be at most a little behind. `shortfall` can be a second too
-// high, as promises are rounded down, and that mustn't make one at the limit pass for an outage.
-fn Scale.is_near(self, candidate: Candidate) -> Bool {
-  candidate.demand is some(demand) and demand.shortfall() <= @a_little + 1
-}
-
 // What this many loops add to a campaign's promise, rounded up.
 fn Demand.seconds_in(self, loops: Int) -> Int { (loops * @share * @airtime).ceil_div(whole_share) }
 
