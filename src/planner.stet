@@ -14,7 +14,7 @@ import ./arrangement { Packing }
 import ./capacity
 import ./knapsack { Offer }
 import ./timeline {
-  Brand, Cue, has_each_campaign_once, is_sound, Item, keeps_rivals_apart, keeps_spacing,
+  Brand, Cue, Gap, has_each_campaign_once, is_sound, Item, keeps_rivals_apart, keeps_spacing,
   keeps_times, Seconds, Slot, Stage,
 }
 
@@ -70,6 +70,11 @@ fn campaign_seconds(candidates: [Candidate], cues: [Cue]) -> Int {
   cues.sum(cue => if candidates[cue.item].demand is none { 0 } else { cue.end - cue.start })
 }
 
+// A loop repeats, so it has to hold a clip's gap as well as the clip.
+pub fn fits_loop(seconds: Seconds, min_gap: Gap, length: Seconds) -> Bool {
+  seconds + min_gap <= length
+}
+
 // `downloaded` has the hashes that the screen has confirmed, and `follows` has the advertisers who
 // may be on it just before this loop. Without `notices_give_way`, it's the notices' turn, and they
 // have their part of the loop whatever that costs.
@@ -101,7 +106,7 @@ pub fn compose(
   }
 
   playable = candidates.filter(each => {
-    each.item.seconds + each.item.min_gap <= length
+    fits_loop(each.item.seconds, each.item.min_gap, length)
       and (each.item.file.map(hash => downloaded.has(hash)) else true)
   })
 

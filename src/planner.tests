@@ -1,5 +1,3 @@
-import ./timeline { Gap }
-
 // A campaign that has had all that it was promised, until this loop of `length` seconds. Its file
 // has its name.
 fn ad(

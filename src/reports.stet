@@ -5,11 +5,12 @@ import server/http { Request, SignedIn }
 import server/verbs { Verbs }
 import ./access
 import ./ledger { Venue }
+import ./planner
 import ./state { Campaign, database, State }
 
 pub fn add_routes(edit router: http.Router<Text>) { router.read("GET /campaigns/:id/report", show) }
 
-// Why a screen can't play the clip. A loop is too short if it can't hold the clip and its gap.
+// Why a screen can't play the clip.
 type Obstacle = not_downloaded | loop_too_short | store_closed
 
 data ScreenLine {
@@ -40,7 +41,10 @@ fn obstacle(
   now: Moment,
 ) -> Obstacle? {
   terms = campaign.terms
-  if terms.seconds + terms.min_gap_seconds > venue.screen.loop_seconds { return :loop_too_short }
+  if not planner.fits_loop(terms.seconds, terms.min_gap_seconds, venue.screen.loop_seconds) {
+    return :loop_too_short
+  }
+
   if venue.opening.shuts_out(terms.schedule, venue.local_zone, now.seconds()) {
     return :store_closed
   }

@@ -25,10 +25,11 @@ fn catch_up(
 
   // On a full screen, what the others gave up to one that's far behind could never be paid back.
   is_any_far_behind =
-    candidates.any(each => each.demand is some(it) and it.shortfall() > scale.a_little)
+    candidates.any(each => each.demand is some(it) and scale.is_past_limit(it.shortfall()))
   if is_any_far_behind and is_fully_booked(candidates, stage.length) { return none }
 
-  is_needed = candidates.any(each => each.demand is some(it) and scale.lag(it) >= scale.clip / 2)
+  is_needed =
+    candidates.any(each => each.demand is some(it) and scale.lag(it) >= scale.longest_clip / 2)
   if not is_needed or not shares_fit(candidates, stage.length) { return none }
 
   start = opening_notices(stage, candidates, reserved, notices_give_way)
@@ -40,7 +41,7 @@ fn catch_up(
     plays = count_plays(cues, at)
     if each.is_up_to_date()
         and plays < usual.plays[at]
-        and each.shortfall_after(plays) > scale.a_little {
+        and scale.is_past_limit(each.shortfall_after(plays)) {
       return none
     }
   }

@@ -6,10 +6,15 @@ fn Filled.holds_shares(self, candidates: [Candidate]) -> Bool {
   campaign_seconds(candidates, @cues) * whole_share >= booked(candidates)
 }
 
-// Whether a campaign misses one of these plays, and is left short by this many seconds or more.
-fn Filled.leaves_short(self, candidates: [Candidate], plays: [Int], seconds: Int) -> Bool {
+// Whether a campaign misses one of these plays, and is left with a shortfall that `is_too_much`.
+fn Filled.leaves_short(
+  self,
+  candidates: [Candidate],
+  plays: [Int],
+  is_too_much: fn(Int) -> Bool,
+) -> Bool {
   for at, each in candidates {
-    if @plays[at] < plays[at] and each.shortfall_after(@plays[at]) >= seconds { return true }
+    if @plays[at] < plays[at] and is_too_much(each.shortfall_after(@plays[at])) { return true }
   }
 
   false
@@ -31,13 +36,13 @@ fn with_shares_kept(
     }
   }
 
-  longest = longest_play(candidates, stage.length)
+  scale = Scale(candidates, stage.length)
   shortfalls = candidates.filter_map(each => each.demand?.shortfall())
-  furthest = shortfalls.filter(seconds => seconds <= 2 * longest).max() else return usual
+  furthest = shortfalls.filter(seconds => not scale.is_past_limit(seconds)).max() else return usual
 
   // Rivals' breaks can put everyone behind. The first to pass the limit mustn't then bear it all.
   has_rivals = stage.has_rivals()
-  limit = if has_rivals { furthest + longest } else { furthest }
+  limit = if has_rivals { furthest + scale.half_a_little() } else { furthest }
   first = List.filled_by(candidates.size, at => match candidates[at].demand {
     some(demand) if demand.shortfall() <= limit => candidates[at].whole_plays(stage.length)
     else => if reserved.has(at) { 1 } else { 0 }
@@ -51,14 +56,17 @@ fn with_shares_kept(
     if candidates[at].is_up_to_date() { usual.plays[at] } else { 0 }
   })
 
-  if kept.leaves_short(candidates, had, 2 * longest + 1) { return usual }
+  if kept.leaves_short(candidates, had, short => scale.is_past_limit(short)) { return usual }
   if is_lightly_booked(candidates, stage.length) or kept.holds_shares(candidates) { return kept }
 
   // The notices' part leaves too little for the shares, so it's split as on an overbooked screen.
   if reserved.size > 0 and not usual.holds_shares(candidates) { return usual }
 
   // Rivals waste least when one has a loop to itself, so the other waits for as long as it may.
-  if has_rivals and not usual.leaves_short(candidates, first, 2 * longest + 1) { return usual }
+  if has_rivals and not usual.leaves_short(candidates, first, short => scale.is_past_limit(short)) {
+    return usual
+  }
+
   kept
 }
 
@@ -93,9 +101,10 @@ fn choose_plays(stage: Stage, candidates: [Candidate], notices_give_way: Bool) -
 
   // A campaign that's short by less than a clip may just be waiting its turn, so notices can stay.
   owed = candidates.map(each => each.whole_plays(stage.length))
+  clip = longest_clip(candidates)
   may_sit_out =
     notices_give_way and reserved.size > 0 and is_lightly_booked(candidates, stage.length)
-  if may_sit_out and usual.leaves_short(candidates, owed, longest_clip(candidates)) {
+  if may_sit_out and usual.leaves_short(candidates, owed, short => short >= clip) {
     reserved = Set()
     usual = best_fill(stage, candidates, Precedence { first: nobody, reserved })
   }

@@ -3,11 +3,11 @@
 part of planner
 
 // The fewest of these plays that a campaign has to keep when it lends time. It may be left short by
-// `longest`. The other half of "a little behind" is for waiting its turn in later loops.
-fn Candidate.plays_to_keep(self, plays: Size, longest: Size) -> Int {
-  claim result == plays or @shortfall_after(result) <= longest
+// `loan_limit`, which leaves half of "a little behind" for waiting its turn in later loops.
+fn Candidate.plays_to_keep(self, plays: Size, loan_limit: Size) -> Int {
+  claim result == plays or @shortfall_after(result) <= loan_limit
 
-  min(plays, max(@shortfall_after(0) - longest, 0).ceil_div(@item.seconds))
+  min(plays, max(@shortfall_after(0) - loan_limit, 0).ceil_div(@item.seconds))
 }
 
 // Fills the loop again, with another play for at least one of the borrowers. That may take time
@@ -19,19 +19,19 @@ fn borrow(
   usual: Filled,
   borrowers: Set<Int>,
   lenders: [Bool],
-  longest: Size,
+  loan_limit: Size,
 ) -> Filled? {
   claim if result is some(filled) {
     is_sound(stage, filled.cues) and every at in 0..candidates.size {
       filled.plays[at] >= usual.plays[at]
-        or (lenders[at] and candidates[at].shortfall_after(filled.plays[at]) <= longest)
+        or (lenders[at] and candidates[at].shortfall_after(filled.plays[at]) <= loan_limit)
     }
   }
 
   if borrowers.is_empty() { return none }
   first = List.filled_by(candidates.size, at => {
     if lenders[at] {
-      candidates[at].plays_to_keep(usual.plays[at], longest)
+      candidates[at].plays_to_keep(usual.plays[at], loan_limit)
     } else {
       usual.plays[at]
     }
@@ -110,6 +110,6 @@ fn with_long_notice(
     at > notice and (notices_give_way or not reserved.has(at))
   })
 
-  longest = max(longest_clip(candidates), candidates[notice].item.seconds)
-  borrow(stage, candidates, reserved, usual, Set.of([notice]), lenders, longest)
+  loan_limit = max(longest_clip(candidates), candidates[notice].item.seconds)
+  borrow(stage, candidates, reserved, usual, Set.of([notice]), lenders, loan_limit)
 }

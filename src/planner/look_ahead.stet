@@ -6,6 +6,11 @@ part of planner
 // With fewer, the end of a make-up would more often wait for good on a nearly full screen.
 const loops_ahead = 20
 
+// Whether it's a campaign that may be at most a little behind.
+fn Scale.is_near(self, candidate: Candidate) -> Bool {
+  candidate.demand is some(demand) and not @is_surely_past_limit(demand.shortfall())
+}
+
 // What this many loops add to a campaign's promise, rounded up.
 fn Demand.seconds_in(self, loops: Int) -> Int { (loops * @share * @airtime).ceil_div(whole_share) }
 
@@ -33,13 +38,13 @@ fn Scale.outlook(self, stage: Stage, candidates: [Candidate], first: [Cue]) -> O
   var near = Set<Int>(), worst = 0
   for at, each in candidates {
     short = each.shortfall_after(count_plays(first, at))
-    if @is_near(each) and short > @a_little { return Outlook { safe_loops: 0 } }
-    if short > @a_little + 1 { continue }
+    if @is_near(each) and @is_past_limit(short) { return Outlook { safe_loops: 0 } }
+    if @is_surely_past_limit(short) { continue }
     near.add(at)
     worst = max(worst, short)
   }
 
-  if worst <= @a_little / 2 { return Outlook { safe_loops: 1, recovers: true } }
+  if worst <= @half_a_little() { return Outlook { safe_loops: 1, recovers: true } }
   notices = reserve_notices(candidates, stage.length, 0)
   var next = copy stage, later = copy candidates, cues = copy first
   for passed in 1..=loops_ahead {
@@ -55,8 +60,8 @@ fn Scale.outlook(self, stage: Stage, candidates: [Candidate], first: [Cue]) -> O
     offers = @offers(later, stage.length).filter(offer => near.has(offer.item))
     cues = knapsack.best_loop(next, opening_notices(next, later, notices, give_way), offers)
     worst = near.map(at => later[at].shortfall_after(count_plays(cues, at))).max() else 0
-    if worst > @a_little { return Outlook { safe_loops: passed } }
-    if worst <= @a_little / 2 { return Outlook { safe_loops: passed + 1, recovers: true } }
+    if @is_past_limit(worst) { return Outlook { safe_loops: passed } }
+    if worst <= @half_a_little() { return Outlook { safe_loops: passed + 1, recovers: true } }
   }
 
   Outlook { safe_loops: loops_ahead + 1 }

@@ -7,8 +7,9 @@ part of planner
 // clip more, or by half a clip if the outage was in this hour.
 fn Scale.lag(self, demand: Demand) -> Int {
   if not @is_outage(demand.shortfall()) { return demand.shortfall() }
-  recent = demand.this_hour.promised - demand.this_hour.delivered - demand.new_seconds() + @clip
-  if @is_outage(recent) { @clip / 2 } else { recent }
+  recent =
+    demand.this_hour.promised - demand.this_hour.delivered - demand.new_seconds() + @longest_clip
+  if @is_outage(recent) { @longest_clip / 2 } else { recent }
 }
 
 // What each second of a campaign's next play is worth, if it has this many in the loop already.
@@ -18,12 +19,12 @@ fn Scale.worth(self, demand: Demand, seconds: Seconds, plays: Size) -> F64 {
   lag = @lag(demand) + still_new / 2
 
   // Without the two clips, lags would count for more than wasted time, and the loss would grow.
-  worth = F64(max(2 * @clip + lag, 1))
+  worth = F64(max(2 * @longest_clip + lag, 1))
 
   // Plays that keep a campaign at most a little behind come first, then those that bring one back.
   shortfall = demand.shortfall()
-  if shortfall + still_new <= @a_little or @is_outage(shortfall) { return worth }
-  worth + if shortfall <= @a_little { 1e9 } else { 1e5 }
+  if not @is_past_limit(shortfall + still_new) or @is_outage(shortfall) { return worth }
+  worth + if @is_past_limit(shortfall) { 1e5 } else { 1e9 }
 }
 
 // An offer for each play that a campaign is owed any part of.
