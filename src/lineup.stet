@@ -197,7 +197,7 @@ fn Poll.notices(self, state: State) -> List<Candidate> {
 // Where notices and clips can't share a loop, the notices have one loop of every four instead.
 // Which one is by chance, since a fixed cycle could fall into step with a screen's polls.
 fn Poll.notices_give_way(self) -> Bool {
-  (number, cycle) = (@now.floor_div(@venue.screen.loop_seconds), 100 / planner.notice_percent)
+  (number, cycle) = (@now.floor_div(@venue.screen.loop_seconds), planner.notice_cycle)
 
   // The shuffle's seed would favor some notices.
   var rng = random.new(~u64.wrap(number.floor_div(cycle)))

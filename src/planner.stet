@@ -1,7 +1,20 @@
-// Composes one loop for one screen. It decides which play is added next, until nothing more is
-// wanted or fits.
+// Composes one loop for one screen. `choose_plays`, in planner/contention.stet, takes these steps,
+// and each may replace the loop that the one before it chose:
+//
+// 1. Everything takes turns, until nothing more is wanted or fits (turns.stet). That's the loop if
+//    nothing was left out, or if the screen is overbooked.
+// 2. The short notices sit out, if they may and a campaign needs the time (short_notices.stet).
+// 3. Campaigns that are at most a little behind get what they're owed first (kept_shares.stet).
+// 4. Time that campaigns don't have goes by the first of these that applies: lagging campaigns
+//    catch up (catch_up.stet), make-up borrows, or a long notice borrows (loans.stet).
+// 5. Make-up waits, if the loops after this one would go better for that (look_ahead.stet).
+//
+// Catching up and step 5 choose the loop as a whole (whole_loop.stet), and the rest fill it by
+// turns. They all measure by shares.stet and scale.stet. Whichever decides, every order of plays
+// comes from timeline.stet, which keeps it within the rules that `compose` claims.
 part planner/catch_up
 part planner/contention
+part planner/kept_shares
 part planner/loans
 part planner/look_ahead
 part planner/scale
@@ -65,10 +78,6 @@ fn Candidate.whole_plays(self, length: Seconds) -> Int {
 }
 
 fn count_plays(cues: [Cue], item: Int) -> Int { cues.count(cue => cue.item == item) }
-
-fn campaign_seconds(candidates: [Candidate], cues: [Cue]) -> Int {
-  cues.sum(cue => if candidates[cue.item].demand is none { 0 } else { cue.end - cue.start })
-}
 
 // A loop repeats, so it has to hold a clip's gap as well as the clip.
 pub fn fits_loop(seconds: Seconds, min_gap: Gap, length: Seconds) -> Bool {

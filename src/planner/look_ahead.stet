@@ -45,7 +45,11 @@ fn Scale.outlook(self, stage: Stage, candidates: [Candidate], first: [Cue]) -> O
   }
 
   if worst <= @half_a_little() { return Outlook { safe_loops: 1, recovers: true } }
-  notices = reserve_notices(candidates, stage.length, 0)
+  var notices = ShortNotices {
+    reserved: reserve_notices(candidates, stage.length, 0),
+    hold: :their_turn,
+  }
+
   var next = copy stage, later = copy candidates, cues = copy first
   for passed in 1..=loops_ahead {
     next.move_on(cues)
@@ -56,9 +60,10 @@ fn Scale.outlook(self, stage: Stage, candidates: [Candidate], first: [Cue]) -> O
     }
 
     // At worst, the notices have the last loop of one four and the first of the next.
-    give_way = passed > 1 and (passed - 2) % (100 / notice_percent) != 0
+    give_way = passed > 1 and (passed - 2) % notice_cycle != 0
     offers = @offers(later, stage.length).filter(offer => near.has(offer.item))
-    cues = knapsack.best_loop(next, opening_notices(next, later, notices, give_way), offers)
+    notices.hold = Hold(later, stage.length, give_way)
+    cues = knapsack.best_loop(next, notices.opening_cues(next), offers)
     worst = near.map(at => later[at].shortfall_after(count_plays(cues, at))).max() else 0
     if @is_past_limit(worst) { return Outlook { safe_loops: passed } }
     if worst <= @half_a_little() { return Outlook { safe_loops: passed + 1, recovers: true } }
@@ -69,39 +74,32 @@ fn Scale.outlook(self, stage: Stage, candidates: [Candidate], first: [Cue]) -> O
 
 // Returns a loop in which those that are far behind have only the time that the others leave, if
 // that has a better outlook than `chosen`.
-fn with_make_up_waiting(
-  stage: Stage,
-  candidates: [Candidate],
-  reserved: Set<Int>,
-  chosen: [Cue],
-  notices_give_way: Bool,
-) -> List<Cue>? {
-  claim if result is some(cues) { is_sound(stage, cues) }
+fn Contest.with_make_up_waiting(self, chosen: [Cue]) -> List<Cue>? {
+  claim if result is some(cues) { is_sound(@stage, cues) }
   claim if result is some(cues) {
-    limit = 2 * longest_play(candidates, stage.length)
-    every at in 0..candidates.size {
-      if candidates[at].demand is some(demand) and demand.shortfall() <= limit {
-        candidates[at].shortfall_after(count_plays(cues, at)) <= limit
+    limit = 2 * longest_play(@candidates, @stage.length)
+    every at in 0..@candidates.size {
+      if @candidates[at].demand is some(demand) and demand.shortfall() <= limit {
+        @candidates[at].shortfall_after(count_plays(cues, at)) <= limit
       }
     }
   }
 
-  if has_too_many_plays(candidates, stage.length) { return none }
-  scale = Scale(candidates, stage.length)
-  to_beat = scale.outlook(stage, candidates, chosen)
+  if has_too_many_plays(@candidates, @stage.length) { return none }
+  to_beat = @scale.outlook(@stage, @candidates, chosen)
   if to_beat.recovers and to_beat.safe_loops == 1 { return none }
 
-  offers = scale.offers(candidates, stage.length)
-  var cues = opening_notices(stage, candidates, reserved, notices_give_way)
+  offers = @scale.offers(@candidates, @stage.length)
+  var cues = @notices.opening_cues(@stage)
   for is_near in [true, false] {
-    theirs = offers.filter(offer => scale.is_near(candidates[offer.item]) == is_near)
-    cues = knapsack.best_loop(stage, cues, theirs)
+    theirs = offers.filter(offer => @scale.is_near(@candidates[offer.item]) == is_near)
+    cues = knapsack.best_loop(@stage, cues, theirs)
   }
 
   // Make-up that's safe waits only for a loop that wastes nothing. That lets a rival get ahead once
   // it's on the screen, and not lose a play to the break each time that it nears the limit.
-  if to_beat.recovers and campaign_seconds(candidates, cues) < stage.length { return none }
-  cues = with_other_notices(stage, candidates, cues)
-  is_better = scale.outlook(stage, candidates, cues).beats(to_beat)
-  if is_better and shares_fit(candidates, stage.length) { cues } else { none }
+  if to_beat.recovers and not @is_all_campaigns(cues) { return none }
+  cues = @with_other_notices(cues)
+  is_better = @scale.outlook(@stage, @candidates, cues).beats(to_beat)
+  if is_better and shares_fit(@candidates, @stage.length) { cues } else { none }
 }

@@ -17,6 +17,8 @@ fn longest_play(candidates: [Candidate], length: Seconds) -> Int {
 data Scale { longest_clip: Size, a_little: Int }
 
 fn Scale.new(candidates: [Candidate], length: Seconds) -> Scale {
+  claim result.a_little == 2 * longest_play(candidates, length)
+
   Scale { longest_clip: longest_clip(candidates), a_little: 2 * longest_play(candidates, length) }
 }
 

@@ -15,6 +15,10 @@ fn is_fully_booked(candidates: [Candidate], length: Seconds) -> Bool {
   booked(candidates) >= length * whole_share
 }
 
+fn is_overbooked(candidates: [Candidate], length: Seconds) -> Bool {
+  booked(candidates) > length * whole_share
+}
+
 // Finding out whether the shares fit, or looking ahead, would slow a poll if they and the short
 // notices took more plays than this in a loop.
 const max_plays = 48

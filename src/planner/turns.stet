@@ -111,6 +111,14 @@ fn next_turn(turns: [Turn?], ranks: [Int]) -> (Size, Int)? {
   (at, tier)
 }
 
+// Fills the loop with nobody ahead of their turn.
+fn take_turns(stage: Stage, candidates: [Candidate], notices: ShortNotices) -> Filled {
+  claim is_sound(stage, result.cues)
+
+  nobody = List.filled(candidates.size, 0)
+  best_fill(stage, candidates, Precedence { first: nobody, reserved: notices.reserved })
+}
+
 // Tries up to three ways to fill the loop, until one fits all that's wanted.
 fn best_fill(stage: Stage, candidates: [Candidate], precedence: Precedence) -> Filled {
   claim is_sound(stage, result.cues)
@@ -141,4 +149,18 @@ fn Filled.has_at_least(self, plays: [Int]) -> Bool {
   }
 
   true
+}
+
+// Whether a campaign misses one of these plays, and is left with a shortfall that `is_too_much`.
+fn Filled.leaves_short(
+  self,
+  candidates: [Candidate],
+  plays: [Int],
+  is_too_much: fn(Int) -> Bool,
+) -> Bool {
+  for at, each in candidates {
+    if @plays[at] < plays[at] and is_too_much(each.shortfall_after(@plays[at])) { return true }
+  }
+
+  false
 }

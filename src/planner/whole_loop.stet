@@ -49,14 +49,14 @@ fn needs_break_after(stage: Stage, cues: [Cue]) -> Bool {
 }
 
 // The other notices have what's left, unless that could cost a rival a play in the next loop.
-fn with_other_notices(stage: Stage, candidates: [Candidate], take cues: List<Cue>) -> List<Cue> {
-  proved require is_sound(stage, cues)
-  claim is_sound(stage, result)
+fn Contest.with_other_notices(self, take cues: List<Cue>) -> List<Cue> {
+  proved require is_sound(@stage, cues)
+  claim is_sound(@stage, result)
 
-  for at, each in candidates {
+  for at, each in @candidates {
     if each.demand is not none or count_plays(cues, at) > 0 { continue }
-    more = arrangement.with_play(stage, cues, at, :tight) else continue
-    if needs_break_after(stage, cues) or not needs_break_after(stage, more) { cues = more }
+    more = arrangement.with_play(@stage, cues, at, :tight) else continue
+    if needs_break_after(@stage, cues) or not needs_break_after(@stage, more) { cues = more }
   }
 
   cues
