@@ -17,6 +17,7 @@ part planner/contention
 part planner/kept_shares
 part planner/loans
 part planner/look_ahead
+part planner/rehearsal
 part planner/scale
 part planner/shares
 part planner/short_notices

@@ -12,6 +12,23 @@ fn Scale.lag(self, demand: Demand) -> Int {
   if @is_outage(recent) { @longest_clip / 2 } else { recent }
 }
 
+// How much a play matters to keeping its campaign at most a little behind. The search can only add
+// up worths, so the bonuses are spaced far enough apart to act as ranks. Without one, a second is
+// worth no more than five times the loop's length. So a second that brings a campaign back beats
+// any ordinary one, and a second that keeps one within the limit beats a whole loop of the other
+// kinds.
+table Urgency        | bonus: F64 {
+  keeps_within_limit | 1e9
+  brings_back        | 1e5
+  ordinary           | 0.0
+}
+
+// `still_new` is what the campaign's shortfall would grow by in this loop, if it missed the play.
+fn Scale.urgency(self, shortfall: Int, still_new: Int) -> Urgency {
+  if not @is_past_limit(shortfall + still_new) or @is_outage(shortfall) { return :ordinary }
+  if @is_past_limit(shortfall) { :brings_back } else { :keeps_within_limit }
+}
+
 // What each second of a campaign's next play is worth, if it has this many in the loop already.
 fn Scale.worth(self, demand: Demand, seconds: Seconds, plays: Size) -> F64 {
   // This is its lag halfway through the loop, if it misses the play.
@@ -19,12 +36,7 @@ fn Scale.worth(self, demand: Demand, seconds: Seconds, plays: Size) -> F64 {
   lag = @lag(demand) + still_new / 2
 
   // Without the two clips, lags would count for more than wasted time, and the loss would grow.
-  worth = F64(max(2 * @longest_clip + lag, 1))
-
-  // Plays that keep a campaign at most a little behind come first, then those that bring one back.
-  shortfall = demand.shortfall()
-  if not @is_past_limit(shortfall + still_new) or @is_outage(shortfall) { return worth }
-  worth + if @is_past_limit(shortfall) { 1e5 } else { 1e9 }
+  F64(max(2 * @longest_clip + lag, 1)) + @urgency(demand.shortfall(), still_new).bonus
 }
 
 // An offer for each play that a campaign is owed any part of.
