@@ -148,7 +148,7 @@ fn Pair.ads(self, room: Int, is_rival: Bool) -> List<Ad> {
   ads
 }
 
-// Shares that fit are met, although taking turns would waste time (rule 13).
+// Shares that fit are met, although taking turns would waste time (rule 9).
 
 test "clips of 15 and 20 seconds share a full screen, in a loop each" {
   ads = [Ad { seconds: 15, percent: 50 }, Ad { seconds: 20, percent: 50 }]
@@ -247,7 +247,7 @@ test "a large share is made up in full, and leaves the other at most a little be
   expect seen.worst[1] <= 60 and seen.short[0] <= 60
 }
 
-// A late campaign has its share from when its file comes (rule 13).
+// A late campaign has its share from when its file comes (rule 9).
 
 test "on a full screen, a campaign that's far behind still has its own share" {
   ads = [
